@@ -1,0 +1,16 @@
+# Notes
+
+## Open questions about the spec
+- **Is the disruption limit a ceiling or a budget?** It's taken as a ceiling on each action ("nothing worse than a restart"), so exactly one largest part of a batch fits. Ten restarts fit wherever one does.
+- **Which is "its rule" when several match a change?** All of them. A narrow rule never weakens a broad one, unless the broad one lists that path under `except`.
+- **What if a rule can't tell whether it matches,** as when it asks whether "100GB" to "50GB" is a decrease? Its actions are planned, and the cause says that the rule may apply. Such a rule doesn't count as recognizing the change, so the default is planned too unless another rule does.
+- **May a batch change one field twice?** No, it's refused. Holding back 100 to 50 while applying 50 to 60 would shrink a disk under a plan for growing it.
+
+## Rules that must always hold
+1. Every change gets an action at least as strong as each of its rules demands.
+2. A change that no rule recognizes gets the cautious default.
+3. No component gets an action twice, or alongside one that covers it.
+4. When an action spreads, every dependent component gets what it needs, and gets it afterward.
+5. Nothing is done without a cause, and the plan gives every cause.
+6. The part of a batch that fits under a limit never needs an action over that limit, even on another component.
+7. A split loses no change, and holds one back only if it would break the limit.
