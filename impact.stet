@@ -1,3 +1,9 @@
 // Works out which actions a batch of changes requires, such as a refresh, a restart or a rebuild.
 
 pub module
+
+import ./core/values
+
+pub type Value = values.Value
+pub type Order = values.Order
+pub type Comparison = values.Comparison
