@@ -1,0 +1,53 @@
+fn matches(pattern: Str, path: Str) -> Bool { Pattern.new(pattern).matches(split_path(path)) }
+
+test "a plain pattern matches one whole path" {
+  expect matches("disk.size", "disk.size")
+  expect not matches("disk.size", each("disk", "size", "disk.size.max", "disk.sizes", "Disk.size"))
+}
+
+test "* and ? stay within one name" {
+  expect matches("disks.*.size", "disks.0.size")
+  expect not matches("disks.*.size", each("disks.size", "disks.a.b.size"))
+  expect matches("log_*", "log_level") and not matches("log_*", "log_file.mode")
+  expect matches("eth?", "eth0") and not matches("eth?", "eth10")
+  expect matches(`hosts.\*`, "hosts.*") and not matches(`hosts.\*`, "hosts.a")
+}
+
+test "** stands for any number of names" {
+  expect matches("theme.**", each("theme", "theme.color", "theme.dark.color"))
+  expect not matches("theme.**", "themes.color")
+  expect matches("**.color", each("color", "color.color", "a.b.color"))
+}
+
+test "many ** don't make a mismatch slow" {
+  expect not matches("**.a.".repeat(40) + "b", "a.".repeat(400) + "c")
+}
+
+// Tries every number of names for each `**`.
+fn matches_slowly(pattern: [Str], names: [Str]) -> Bool {
+  first = pattern.first() else return names.is_empty()
+  if first == "**" and matches_slowly(pattern[1..], names) { return true }
+  name = names.first() else return false
+  if first == "**" { return matches_slowly(pattern, names[1..]) }
+  (first == "*" or first == name) and matches_slowly(pattern[1..], names[1..])
+}
+
+// Every path of one to five of these names.
+fn all_paths(names: [Str]) -> List<Text> {
+  var paths = names.map(name => Text(name)), longest = copy paths
+  for _ in 1..5 {
+    longest = longest.flat_map(path => names.map(name => "{path}.{name}"))
+    paths.extend(longest)
+  }
+
+  paths
+}
+
+test "every short pattern agrees with a slow matcher on every short path" {
+  paths = all_paths(["a", "b"])
+  for pattern in all_paths(["a", "b", "*", "**"]) {
+    for path in paths {
+      expect matches(pattern, path) == matches_slowly(split_path(pattern), split_path(path))
+    }
+  }
+}
