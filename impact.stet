@@ -2,8 +2,12 @@
 
 pub module
 
+import ./core/actions
+import ./core/errors
 import ./core/values
 
 pub type Value = values.Value
 pub type Order = values.Order
 pub type Comparison = values.Comparison
+pub type Action = actions.Action
+pub type SetupError = errors.SetupError
