@@ -3,6 +3,7 @@
 pub module
 
 import ./core/actions
+import ./core/conditions
 import ./core/errors
 import ./core/values
 
@@ -11,3 +12,5 @@ pub type Order = values.Order
 pub type Comparison = values.Comparison
 pub type Action = actions.Action
 pub type SetupError = errors.SetupError
+pub type ValueTest = conditions.ValueTest
+pub type Direction = conditions.Direction

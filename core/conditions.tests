@@ -1,0 +1,39 @@
+// The verdicts on 4, 5.0, 6, an absent value and a text.
+fn verdicts(test: ValueTest) -> List<Verdict> {
+  samples: List<Value> = [:int(4), :float(5.0), :int(6), :absent, :text("5")]
+  samples.map(value => test.judge(value, :numbers))
+}
+
+expect verdicts(:any) == [:yes, :yes, :yes, :yes, :yes]
+expect verdicts(:one_of([:int(5), :absent])) == [:no, :yes, :no, :yes, :no]
+expect verdicts(:none_of([:int(5), :absent])) == [:yes, :no, :yes, :no, :yes]
+expect verdicts(:below(:int(5))) == [:yes, :no, :no, :no, :unsure]
+expect verdicts(:at_most(:int(5))) == [:yes, :yes, :no, :no, :unsure]
+expect verdicts(:at_least(:int(5))) == [:no, :yes, :yes, :no, :unsure]
+expect verdicts(:above(:int(5))) == [:no, :no, :yes, :no, :unsure]
+
+// The verdicts of any, up, down, added and removed.
+fn directions(before: Value, after: Value, order: Order = :numbers) -> List<Verdict> {
+  Direction.all.map(direction => direction.judge(before, after, order))
+}
+
+expect directions(:int(1), :int(2)) == [:yes, :yes, :no, :no, :no]
+expect directions(:int(2), :float(1.5)) == [:yes, :no, :yes, :no, :no]
+expect directions(:absent, :int(2)) == [:yes, :no, :no, :yes, :no]
+expect directions(:int(2), :absent) == [:yes, :no, :no, :no, :yes]
+expect directions(:text("auto"), :int(2)) == [:yes, :unsure, :unsure, :no, :no]
+expect directions(:text("xl"), :text("s"), :scale(["s", "m", "xl"])) == [:yes, :no, :yes, :no, :no]
+
+test "one condition that isn't met settles it, whatever the other" {
+  other = each(Verdict.all)
+  expect both(:no, other) == :no and both(other, :no) == :no
+  expect both(:yes, other) == other and both(other, :yes) == other
+  expect both(:unsure, :unsure) == :unsure
+}
+
+test "a bound has to have a place in its order" {
+  expect ValueTest.below(:int(5)).suits(:numbers)
+  expect ValueTest.one_of([:text("5")]).suits(:numbers)
+  expect not ValueTest.below(each(Value.absent, Value.text("5"))).suits(:numbers)
+  expect not ValueTest.at_least(:text("xxl")).suits(:scale(["s", "m", "xl"]))
+}
