@@ -3,8 +3,10 @@
 pub module
 
 import ./core/actions
+import ./core/changes
 import ./core/conditions
 import ./core/errors
+import ./core/rules
 import ./core/values
 
 pub type Value = values.Value
@@ -14,3 +16,6 @@ pub type Action = actions.Action
 pub type SetupError = errors.SetupError
 pub type ValueTest = conditions.ValueTest
 pub type Direction = conditions.Direction
+pub type Change = changes.Change
+pub type Rule = rules.Rule
+pub type Reason = rules.Reason

@@ -7,6 +7,8 @@ pub type SetupError =
   // An action claims to do all that another does, with less disruption. Whether a change fits under
   // a limit would then depend on what else is in its batch.
   | covers_more_disruptive(action: Text, covered: Text)
+  // The rule of this name has a bound that its order can't compare with any value.
+  | unordered_bound(Text)
 
 pub SetupError is Shown {
   fn text(self) -> Text {
@@ -16,6 +18,7 @@ pub SetupError is Shown {
       :cover_cycle(names) => "these actions cover each other in a cycle: {names.join(", ")}"
       :covers_more_disruptive(action, covered) =>
         "{action} covers {covered}, so its disruption can't be lower"
+      :unordered_bound(rule) => "the rule {rule} has a bound that its order can't compare"
     }
   }
 }

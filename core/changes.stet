@@ -1,0 +1,9 @@
+import ./values { Value }
+
+// One field of one component going from one value to another. The path has dots between its names,
+// as in "disks.0.size".
+pub data Change { component: Text, path: Text, before: Value, after: Value }
+
+pub Change is Shown {
+  fn text(self) -> Text { "{@component} {@path}: {@before} -> {@after}" }
+}
