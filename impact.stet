@@ -4,6 +4,7 @@ pub module
 
 import ./core/actions
 import ./core/changes
+import ./core/components
 import ./core/conditions
 import ./core/errors
 import ./core/rules
@@ -19,3 +20,4 @@ pub type Direction = conditions.Direction
 pub type Change = changes.Change
 pub type Rule = rules.Rule
 pub type Reason = rules.Reason
+pub type Component = components.Component

@@ -1,4 +1,4 @@
-// What's wrong with a policy.
+// What's wrong with a policy, or with the components that it's applied to.
 pub type SetupError =
   | duplicate_action(Text)
   | unknown_action(Text)
@@ -9,6 +9,10 @@ pub type SetupError =
   | covers_more_disruptive(action: Text, covered: Text)
   // The rule of this name has a bound that its order can't compare with any value.
   | unordered_bound(Text)
+  | duplicate_component(Text)
+  | unknown_component(Text)
+  // Each of these components depends on the next, and the last on the first, so none can go first.
+  | dependency_cycle(List<Text>)
 
 pub SetupError is Shown {
   fn text(self) -> Text {
@@ -19,6 +23,10 @@ pub SetupError is Shown {
       :covers_more_disruptive(action, covered) =>
         "{action} covers {covered}, so its disruption can't be lower"
       :unordered_bound(rule) => "the rule {rule} has a bound that its order can't compare"
+      :duplicate_component(name) => "the component {name} is declared twice"
+      :unknown_component(name) => "no component is named {name}"
+      :dependency_cycle(names) =>
+        "these components depend on each other in a cycle: {names.join(", ")}"
     }
   }
 }

@@ -1,0 +1,46 @@
+// The parts of a system, and the order in which to act on them.
+
+import graph
+import ./errors { SetupError }
+
+// Something that has fields, and that actions are done to.
+pub data Component {
+  name: Text,
+  // Lets a rule apply to some components only, as in "database".
+  kind: Text = "",
+  // The components that this one relies on. Their steps come before its own.
+  depends_on: List<Text> = [],
+}
+
+// In `ordered`, each component comes after all that it depends on.
+pub type Components { pub readonly ordered: List<Component>, positions: Map<Text, Size> }
+
+pub fn Components.new(declared: [Component]) -> Components {
+  var positions = Map<Text, Int>()
+  for position, component in declared {
+    if positions.has(component.name) { fail SetupError.duplicate_component(component.name) }
+    positions[component.name] = position
+  }
+
+  edges = declared.flat_map(each => each.depends_on.map(dependency => (each.name, dependency)))
+  names_in_order = match graph.dependency_order(positions.keys(), edges) {
+    :sorted(names) => names
+    :cycle(names) => fail SetupError.dependency_cycle(names)
+  }
+
+  var components = Components { ordered: [], positions: Map() }
+  for name in names_in_order {
+    position = positions.get(name) else fail SetupError.unknown_component(name)
+    components.add(declared[position])
+  }
+
+  components
+}
+
+// Everything that the component depends on has to be added first.
+fn Components.add(edit self, component: Component) {
+  @positions[component.name] = @ordered.size
+  @ordered.push(Component { ..component, depends_on: Set.of(component.depends_on).into_list() })
+}
+
+pub fn Components.get(self, name: Str) -> read Component? { @ordered[try @positions.get(name)] }
