@@ -1,23 +1,90 @@
 // Works out which actions a batch of changes requires, such as a refresh, a restart or a rebuild.
+//
+// Make a Planner from a policy and your components, and ask it for a `plan`.
 
 pub module
 
-import ./core/actions
+import ./core/actions { Actions }
 import ./core/changes
-import ./core/components
+import ./core/components { Components }
 import ./core/conditions
 import ./core/errors
-import ./core/rules
+import ./core/plans
+import ./core/rules { Rules }
+import ./core/scheduling { schedule }
 import ./core/values
 
-pub type Value = values.Value
-pub type Order = values.Order
-pub type Comparison = values.Comparison
+// What you declare.
 pub type Action = actions.Action
-pub type SetupError = errors.SetupError
+pub type Component = components.Component
+pub type Rule = rules.Rule
 pub type ValueTest = conditions.ValueTest
 pub type Direction = conditions.Direction
+pub type Order = values.Order
+pub type Comparison = values.Comparison
+
+// What you ask about.
 pub type Change = changes.Change
-pub type Rule = rules.Rule
+pub type Value = values.Value
+
+// What you get back.
+pub type Plan = plans.Plan
+pub type Step = plans.Step
+pub type Cause = plans.Cause
+pub type Origin = plans.Origin
 pub type Reason = rules.Reason
-pub type Component = components.Component
+pub type SetupError = errors.SetupError
+pub type BatchError = errors.BatchError
+
+pub data Policy {
+  // If a component needs several of these, it gets them in this order.
+  actions: List<Action>,
+  rules: List<Rule>,
+  // The action for a change that no rule recognizes. Choose a cautious one.
+  default: Text,
+}
+
+// A policy and a set of components that have been checked. It can plan any number of batches.
+pub type Planner { actions: Actions, rules: Rules, components: Components }
+
+pub fn Planner.new(policy: Policy, declared: [Component]) -> Planner fails SetupError {
+  known = Actions.new(policy.actions)
+  Planner {
+    actions: known,
+    rules: Rules.new(policy.rules, policy.default, known),
+    components: Components.new(declared),
+  }
+}
+
+// Returns the steps that apply all of the batch, with no step that another makes unnecessary.
+pub fn Planner.plan(self, batch: [Change]) -> Plan fails BatchError {
+  @check(batch)
+  Plan { changes: batch, steps: schedule(@actions, @components, @causes_by_component(batch)) }
+}
+
+fn Planner.check(self, batch: [Change]) fails BatchError {
+  var fields = Set<(Text, Text)>()
+  for change in batch {
+    if @components.get(change.component) is none { fail :unknown_component(change.component) }
+    if not fields.put((change.component, change.path)) {
+      fail :changed_twice(change.component, change.path)
+    }
+  }
+}
+
+fn Planner.demands(self, change: Change) -> List<rules.Demand> {
+  component = @components.get(change.component) else panic("the batch has been checked")
+  @rules.demands(change, component.kind)
+}
+
+fn Planner.causes_by_component(self, batch: [Change]) -> Map<Text, List<Cause>> {
+  var needed = Map<Text, List<Cause>>()
+  for index, change in batch {
+    for demand in @demands(change) {
+      cause = Cause { needs: demand.action, origin: :change(index, demand.reason) }
+      needed.get_or_insert(change.component, []).push(cause)
+    }
+  }
+
+  needed
+}

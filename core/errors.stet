@@ -30,3 +30,19 @@ pub SetupError is Shown {
     }
   }
 }
+
+// What's wrong with a batch of changes.
+pub type BatchError =
+  // Nothing says what depends on this component, so a plan could miss its dependents.
+  | unknown_component(Text)
+  // Each of the two changes could look mild, while the field's overall change isn't.
+  | changed_twice(component: Text, path: Text)
+
+pub BatchError is Shown {
+  fn text(self) -> Text {
+    match self {
+      :unknown_component(name) => "no component is named {name}"
+      :changed_twice(component, path) => "{component} {path} is changed twice in one batch"
+    }
+  }
+}

@@ -1,0 +1,38 @@
+// A small system that several tests share.
+
+import impact { Action, Change, Component, Plan, Planner, Policy, Rule }
+
+pub fn shop() -> Planner {
+  policy = Policy {
+    actions: [
+      Action { name: "migrate", disruption: 2 },
+      Action { name: "repaint", disruption: 1 },
+      Action { name: "reconnect", disruption: 2 },
+      Action { name: "restart", disruption: 3, covers: ["repaint", "reconnect"] },
+      Action { name: "replace", disruption: 4, covers: ["restart"] },
+    ],
+    rules: [
+      Rule { name: "looks", path: "theme.**", needs: ["repaint"] },
+      Rule { name: "notes", path: "notes", needs: [] },
+      Rule { name: "schema", path: "schema", kind: "database", needs: ["migrate"] },
+      Rule { name: "memory", path: "memory", needs: ["restart"] },
+      Rule { name: "disk grows", path: "disk.size", direction: :up, needs: ["restart"] },
+      Rule { name: "disk shrinks", path: "disk.size", direction: :down, needs: ["replace"] },
+    ],
+    default: "replace",
+  }
+
+  Planner.new(policy, [
+    Component { name: "web", depends_on: ["api"] },
+    Component { name: "api", depends_on: ["db"] },
+    Component { name: "db", kind: "database" },
+  ])
+}
+
+pub fn change(component: Str, path: Str, before: Int = 1, after: Int = 2) -> Change {
+  Change { component, path, before: :int(before), after: :int(after) }
+}
+
+pub fn outline(plan: Plan) -> List<Text> {
+  plan.steps.map(step => "{step.action} {step.component}")
+}
