@@ -11,10 +11,13 @@ pub data Action {
   // The actions that this one makes unnecessary on the same component, along with all that they
   // cover.
   covers: List<Text> = [],
+  // The actions that each direct dependent needs once this one is done. They may spread in turn, so
+  // an action that lists itself reaches every indirect dependent too.
+  spreads: List<Text> = [],
 }
 
-// `covered` has what the action covers through others too.
-type Entry { position: Int, disruption: Int, covered: Set<Text> }
+// `covered` and `spreads` include those of every action that this one covers.
+type Entry { position: Int, disruption: Int, covered: Set<Text>, spreads: Set<Text> }
 
 pub type Actions { entries: Map<Text, Entry> }
 
@@ -25,7 +28,11 @@ pub fn Actions.new(declared: [Action]) -> Actions {
     positions[action.name] = position
   }
 
-  edges = declared.flat_map(action => action.covers.map(covered => (action.name, covered)))
+  for name in declared.flat_map(action => action.spreads) {
+    if not positions.has(name) { fail SetupError.unknown_action(name) }
+  }
+
+  edges = declared.flat_map(action => action.covers.map(weaker => (action.name, weaker)))
   weakest_first = match graph.dependency_order(positions.keys(), edges) {
     :sorted(names) => names
     :cycle(names) => fail SetupError.cover_cycle(names)
@@ -42,18 +49,19 @@ pub fn Actions.new(declared: [Action]) -> Actions {
 
 // Everything that the action covers has to be added first.
 fn Actions.add(edit self, action: Action, position: Int) {
-  var entry = Entry { position, disruption: action.disruption, covered: Set() }
+  var covered = Set<Text>(), spreads = Set.of(action.spreads)
   for name in action.covers {
     weaker = @entries.get(name) else fail SetupError.unknown_action(name)
     if weaker.disruption > action.disruption {
       fail SetupError.covers_more_disruptive(action.name, name)
     }
 
-    entry.covered.add(name)
-    entry.covered.add_all(weaker.covered)
+    covered.add(name)
+    covered.add_all(weaker.covered)
+    spreads.add_all(weaker.spreads)
   }
 
-  @entries[action.name] = entry
+  @entries[action.name] = Entry { position, disruption: action.disruption, covered, spreads }
 }
 
 pub fn Actions.has(self, name: Str) -> Bool { @entries.has(name) }
@@ -68,6 +76,10 @@ pub fn Actions.disruption(self, name: Str) -> Int { @entry(name).disruption }
 pub fn Actions.covers(self, action: Str, other: Str) -> Bool {
   action == other or (@entries.get(action) is some(entry) and entry.covered.has(other))
 }
+
+// What a component needs once this action is done to one that it depends on. An action spreads all
+// that the ones it covers do, or dropping a covered action would leave the dependents stale.
+pub fn Actions.spreads(self, name: Str) -> List<Text> { @strongest(@entry(name).spreads.keys()) }
 
 // Drops repeats and whatever another of `needs` covers, and returns the rest in declared order.
 pub fn Actions.strongest(self, needs: [Text]) -> List<Text> {

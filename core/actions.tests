@@ -32,6 +32,7 @@ fn action(name: Str, covers: [Text], disruption: Int = 0) -> Action {
 test "actions that contradict each other are refused" {
   expect Actions.new([action("a", []), action("a", [])]) fails :duplicate_action("a")
   expect Actions.new([action("a", ["b"])]) fails :unknown_action("b")
+  expect Actions.new([Action { ..action("a", []), spreads: ["b"] }]) fails :unknown_action("b")
   expect Actions.new([action("a", ["a"])]) fails :cover_cycle(["a"])
   expect Actions.new([action("a", ["b"]), action("b", ["a"])]) fails :cover_cycle(["a", "b"])
   expect Actions.new([action("a", ["b"]), action("b", [], 1)]) fails :covers_more_disruptive(

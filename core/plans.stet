@@ -1,5 +1,6 @@
 // What a planner returns.
 
+import graph
 import ./changes { Change }
 import ./rules { Reason }
 
@@ -15,3 +16,24 @@ pub data Cause { needs: Text, origin: Origin }
 pub type Origin =
   // The change at this index in the plan's `changes`.
   | change(index: Size, reason: Reason)
+  // The earlier step at this index in the plan's `steps`, whose action spreads to this component.
+  | step(index: Size)
+
+// The indexes in `changes` of all that lead to the step at this index, whether directly or by
+// spreading, in increasing order.
+pub fn Plan.changes_behind(self, step_index: Size) -> List<Int> {
+  require step_index < @steps.size
+
+  var indexes = Set<Int>()
+  for at in graph.reachable([Int(step_index)], from => @steps[from].earlier_steps()) {
+    for cause in @steps[at].causes {
+      if cause.origin is :change(index, _) { indexes.add(index) }
+    }
+  }
+
+  indexes.keys().sorted()
+}
+
+fn Step.earlier_steps(self) -> List<Int> {
+  @causes.filter_map(cause => if cause.origin is :step(index) { Int(index) } else { none })
+}

@@ -1,4 +1,4 @@
-// Turns what each component needs into steps.
+// Turns what each component needs into steps, and spreads those to its dependents.
 
 import ./actions { Actions }
 import ./components { Components }
@@ -10,13 +10,27 @@ pub fn schedule(
   components: Components,
   needed: Map<Text, List<Cause>>,
 ) -> List<Step> {
-  var steps = List<Step>()
+  // Dependencies come first, so one pass is enough. `passed_on` has the causes that each finished
+  // component gives to its dependents.
+  var steps = List<Step>(), passed_on = Map<Text, List<Cause>>()
   for component in components.ordered {
-    causes = needed.get(component.name) else continue
-    steps.append(steps_for(actions, component.name, causes))
+    var causes = causes_at(needed, component.name)
+    for dependency in component.depends_on { causes.append(causes_at(passed_on, dependency)) }
+
+    for step in steps_for(actions, component.name, causes) {
+      for needs in actions.spreads(step.action) {
+        passed_on.get_or_insert(component.name, []).push(Cause { needs, origin: :step(steps.size) })
+      }
+
+      steps.push(step)
+    }
   }
 
   steps
+}
+
+fn causes_at(causes: Map<Text, List<Cause>>, component: Str) -> List<Cause> {
+  causes.get(component) else []
 }
 
 // The fewest steps on one component that take care of all these causes.

@@ -8,13 +8,22 @@ pub fn shop() -> Planner {
       Action { name: "migrate", disruption: 2 },
       Action { name: "repaint", disruption: 1 },
       Action { name: "reconnect", disruption: 2 },
-      Action { name: "restart", disruption: 3, covers: ["repaint", "reconnect"] },
+      Action {
+        name: "restart",
+        disruption: 3,
+        covers: ["repaint", "reconnect"],
+        spreads: ["reconnect"],
+      },
       Action { name: "replace", disruption: 4, covers: ["restart"] },
+      Action { name: "rekey", disruption: 1, spreads: ["restart"] },
+      Action { name: "flush", disruption: 1, spreads: ["flush"] },
     ],
     rules: [
       Rule { name: "looks", path: "theme.**", needs: ["repaint"] },
       Rule { name: "notes", path: "notes", needs: [] },
       Rule { name: "schema", path: "schema", kind: "database", needs: ["migrate"] },
+      Rule { name: "keys", path: "key", needs: ["rekey"] },
+      Rule { name: "prices", path: "prices.*", needs: ["flush"] },
       Rule { name: "memory", path: "memory", needs: ["restart"] },
       Rule { name: "disk grows", path: "disk.size", direction: :up, needs: ["restart"] },
       Rule { name: "disk shrinks", path: "disk.size", direction: :down, needs: ["replace"] },

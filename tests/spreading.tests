@@ -1,0 +1,47 @@
+import impact { Action, Cause, Component, Planner, Policy }
+import ./shop { change, outline, shop }
+
+test "an action spreads to direct dependents, and no further unless theirs spreads too" {
+  expect outline(shop().plan([change("db", "memory")])) == ["restart db", "reconnect api"]
+  expect outline(shop().plan([change("db", "key")])) == ["rekey db", "restart api", "reconnect web"]
+}
+
+test "an action that spreads itself reaches every dependent, and no dependency" {
+  expect outline(shop().plan([change("db", "prices.tea")]))
+    == ["flush db", "flush api", "flush web"]
+  expect outline(shop().plan([change("api", "prices.tea")])) == ["flush api", "flush web"]
+}
+
+test "an action spreads whatever those that it covers do" {
+  expect outline(shop().plan([change("db", "disk.size", 9, 1)])) == ["replace db", "reconnect api"]
+}
+
+test "what spreads to a component is merged with what it needs itself" {
+  plan = shop().plan([change("web", "memory"), change("api", "memory")])
+  expect outline(plan) == ["restart api", "restart web"]
+  expect plan.steps[1].causes == [
+    Cause { needs: "restart", origin: :change(0, :rule("memory")) },
+    Cause { needs: "reconnect", origin: :step(0) },
+  ]
+}
+
+test "a step is traced back to the changes behind it" {
+  plan = shop().plan([change("api", "theme.color"), change("db", "schema"), change("db", "key")])
+  expect outline(plan) == ["migrate db", "rekey db", "restart api", "reconnect web"]
+  expect plan.changes_behind(0) == [1] and plan.changes_behind(3) == [0, 2]
+}
+
+test "a component that's reached by two routes acts once, after both" {
+  rebuild = Action { name: "rebuild", disruption: 1, spreads: ["rebuild"] }
+  planner = Planner.new(Policy { actions: [rebuild], rules: [], default: "rebuild" }, [
+    Component { name: "app", depends_on: ["left", "right"] },
+    Component { name: "left", depends_on: ["base"] },
+    Component { name: "right", depends_on: ["base"] },
+    Component { name: "base" },
+  ])
+
+  plan = planner.plan([change("base", "flags")])
+  expect outline(plan) == ["rebuild base", "rebuild left", "rebuild right", "rebuild app"]
+  expect plan.steps[3].causes.map(cause => cause.origin) == [:step(1), :step(2)]
+  expect plan.changes_behind(3) == [0]
+}
