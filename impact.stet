@@ -1,6 +1,7 @@
 // Works out which actions a batch of changes requires, such as a refresh, a restart or a rebuild.
 //
-// Make a Planner from a policy and your components, and ask it for a `plan`.
+// Make a Planner from a policy and your components, and ask it for a `plan`, or for the part of a
+// batch that fits under a limit with `plan_within`.
 
 pub module
 
@@ -9,6 +10,7 @@ import ./core/changes
 import ./core/components { Components }
 import ./core/conditions
 import ./core/errors
+import ./core/peaks { Peaks }
 import ./core/plans
 import ./core/rules { Rules }
 import ./core/scheduling { schedule }
@@ -33,6 +35,9 @@ pub type Step = plans.Step
 pub type Cause = plans.Cause
 pub type Origin = plans.Origin
 pub type Reason = rules.Reason
+pub type Split = plans.Split
+pub type Deferred = plans.Deferred
+pub type Peak = peaks.Peak
 pub type SetupError = errors.SetupError
 pub type BatchError = errors.BatchError
 
@@ -45,21 +50,36 @@ pub data Policy {
 }
 
 // A policy and a set of components that have been checked. It can plan any number of batches.
-pub type Planner { actions: Actions, rules: Rules, components: Components }
+pub type Planner { actions: Actions, rules: Rules, components: Components, peaks: Peaks }
 
 pub fn Planner.new(policy: Policy, declared: [Component]) -> Planner fails SetupError {
   known = Actions.new(policy.actions)
-  Planner {
-    actions: known,
-    rules: Rules.new(policy.rules, policy.default, known),
-    components: Components.new(declared),
-  }
+  matchers = Rules.new(policy.rules, policy.default, known)
+  system = Components.new(declared)
+  Planner { actions: known, rules: matchers, components: system, peaks: Peaks.new(known, system) }
 }
 
 // Returns the steps that apply all of the batch, with no step that another makes unnecessary.
 pub fn Planner.plan(self, batch: [Change]) -> Plan fails BatchError {
   @check(batch)
-  Plan { changes: batch, steps: schedule(@actions, @components, @causes_by_component(batch)) }
+  @plan_checked(batch)
+}
+
+// Plans the changes that need nothing more disruptive than `limit`, on their own component or on
+// any that their actions spread to, and returns the others with what holds each back.
+pub fn Planner.plan_within(self, batch: [Change], limit: Int) -> Split fails BatchError {
+  @check(batch)
+
+  var fitting = List<Change>(), deferred = List<Deferred>()
+  for change in batch {
+    if @peak(change) is some(peak) and peak.disruption > limit {
+      deferred.push(Deferred { change, peak })
+    } else {
+      fitting.push(change)
+    }
+  }
+
+  Split { now: @plan_checked(fitting), deferred }
 }
 
 fn Planner.check(self, batch: [Change]) fails BatchError {
@@ -70,6 +90,17 @@ fn Planner.check(self, batch: [Change]) fails BatchError {
       fail :changed_twice(change.component, change.path)
     }
   }
+}
+
+fn Planner.plan_checked(self, take batch: List<Change>) -> Plan {
+  steps = schedule(@actions, @components, @causes_by_component(batch))
+  Plan { changes: batch, steps }
+}
+
+// Returns none if the change needs no action.
+fn Planner.peak(self, change: Change) -> Peak? {
+  each = @demands(change).map(demand => @peaks.of(@actions, change.component, demand.action))
+  each.max_by(peak => peak.disruption)
 }
 
 fn Planner.demands(self, change: Change) -> List<rules.Demand> {

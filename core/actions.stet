@@ -81,6 +81,11 @@ pub fn Actions.covers(self, action: Str, other: Str) -> Bool {
 // that the ones it covers do, or dropping a covered action would leave the dependents stale.
 pub fn Actions.spreads(self, name: Str) -> List<Text> { @strongest(@entry(name).spreads.keys()) }
 
+// Each action, paired with each one that it spreads.
+pub fn Actions.spreading_pairs(self) -> List<(Text, Text)> {
+  @entries.keys().flat_map(action => @spreads(action).map(spread => (action, spread)))
+}
+
 // Drops repeats and whatever another of `needs` covers, and returns the rest in declared order.
 pub fn Actions.strongest(self, needs: [Text]) -> List<Text> {
   var kept = List<Text>()

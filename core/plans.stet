@@ -2,6 +2,7 @@
 
 import graph
 import ./changes { Change }
+import ./peaks { Peak }
 import ./rules { Reason }
 
 // The steps are in the order in which to take them.
@@ -18,6 +19,12 @@ pub type Origin =
   | change(index: Size, reason: Reason)
   // The earlier step at this index in the plan's `steps`, whose action spreads to this component.
   | step(index: Size)
+
+// A batch in two parts, each in the batch's order. `now` is the plan for the changes that fit.
+pub data Split { now: Plan, deferred: List<Deferred> }
+
+// A change that doesn't fit. It would under a limit of `peak.disruption`.
+pub data Deferred { change: Change, peak: Peak }
 
 // The indexes in `changes` of all that lead to the step at this index, whether directly or by
 // spreading, in increasing order.
