@@ -1,0 +1,204 @@
+// Compares the package with a slow, plain model, which calls none of its code.
+
+import impact { Action, Cause, Change, Component, Plan, Planner, Reason, Rule, Value, ValueTest }
+import ./worlds { World, random_world }
+
+// A component and an action.
+type Job = (Text, Text)
+
+fn action_named(world: World, name: Str) -> Action {
+  world.policy.actions.first_where(action => action.name == name) else panic("it's declared")
+}
+
+fn component_named(world: World, name: Str) -> Component {
+  world.components.first_where(component => component.name == name) else panic("it's declared")
+}
+
+fn covers(world: World, strong: Str, weak: Str) -> Bool {
+  strong == weak or action_named(world, strong).covers.any(next => covers(world, next, weak))
+}
+
+fn path_matches(pattern: Str, path: Str) -> Bool {
+  match pattern {
+    "**" => true
+    "a.**" => path.starts_with("a")
+    "a.*" => path.starts_with("a.")
+    "*.x" => path.ends_with(".x")
+    else => pattern == path
+  }
+}
+
+fn number(value: Value) -> F64? {
+  match value {
+    :int(n) => F64(n)
+    :float(x) => x
+    else => none
+  }
+}
+
+fn is_same(a: Value, b: Value) -> Bool { a == b or (number(a) is some(x) and number(b) == x) }
+
+// Whether `holds` is true of two values. If one is a text, `if_unknown` is the answer.
+fn compared(a: Value, b: Value, if_unknown: Bool, holds: fn(F64, F64) -> Bool) -> Bool {
+  if a is :absent or b is :absent { return false }
+  if number(a) is some(x) and number(b) is some(y) { holds(x, y) } else { if_unknown }
+}
+
+fn passes(test: ValueTest, value: Value, if_unknown: Bool) -> Bool {
+  match test {
+    :any => true
+    :one_of(listed) => listed.any(other => is_same(value, other))
+    :none_of(listed) => listed.all(other => not is_same(value, other))
+    :below(bound) => compared(value, bound, if_unknown, (x, y) => x < y)
+    :at_most(bound) => compared(value, bound, if_unknown, (x, y) => x <= y)
+    :at_least(bound) => compared(value, bound, if_unknown, (x, y) => x >= y)
+    :above(bound) => compared(value, bound, if_unknown, (x, y) => x > y)
+  }
+}
+
+fn rule_matches(world: World, rule: Rule, change: Change, if_unknown: Bool) -> Bool {
+  goes_that_way = match rule.direction {
+    :any => true
+    :up => compared(change.before, change.after, if_unknown, (x, y) => x < y)
+    :down => compared(change.before, change.after, if_unknown, (x, y) => x > y)
+    :added => change.before is :absent
+    :removed => change.after is :absent
+  }
+
+  goes_that_way
+    and (rule.kind is none or rule.kind == component_named(world, change.component).kind)
+    and path_matches(rule.path, change.path)
+    and not rule.except.any(pattern => path_matches(pattern, change.path))
+    and passes(rule.before, change.before, if_unknown)
+    and passes(rule.after, change.after, if_unknown)
+}
+
+fn demands(world: World, change: Change) -> List<(Text, Reason)> {
+  var found = List<(Text, Reason)>()
+  if is_same(change.before, change.after) { return found }
+  for rule in world.policy.rules {
+    for action in rule.needs {
+      if rule_matches(world, rule, change, false) {
+        found.push((action, :rule(rule.name)))
+      } else if rule_matches(world, rule, change, true) {
+        found.push((action, :possible_rule(rule.name)))
+      }
+    }
+  }
+
+  if not world.policy.rules.any(rule => rule_matches(world, rule, change, false)) {
+    found.push((world.policy.default, :default))
+  }
+
+  found
+}
+
+// All that gets done for these changes, if doing an action also does those that it covers.
+fn all_jobs(world: World, batch: [Change]) -> List<Job> {
+  var jobs = List<Job>()
+  for change in batch {
+    for (action, _) in demands(world, change) { jobs.push_unique((change.component, action)) }
+  }
+
+  var at = 0
+  while at < jobs.size {
+    (component, name) = copy jobs[at]
+    action = action_named(world, name)
+    for covered in action.covers { jobs.push_unique((component, covered)) }
+    for dependent in world.components.filter(other => other.depends_on.has(component)) {
+      for spread in action.spreads { jobs.push_unique((dependent.name, spread)) }
+    }
+
+    at += 1
+  }
+
+  jobs
+}
+
+// Leaves out each job that another one covers.
+fn strongest(world: World, jobs: [Job]) -> List<Job> {
+  jobs.filter(job => {
+    not jobs.any(other => other != job and other.0 == job.0 and covers(world, other.1, job.1))
+  })
+}
+
+fn expected_causes(world: World, plan: Plan, component: Str) -> List<Cause> {
+  var causes = List<Cause>()
+  for index, change in plan.changes {
+    if change.component != component { continue }
+    for (needs, reason) in demands(world, change) {
+      causes.push(Cause { needs, origin: :change(index, reason) })
+    }
+  }
+
+  for index, step in plan.steps {
+    if not component_named(world, component).depends_on.has(step.component) { continue }
+    done = world.policy.actions.filter(action => covers(world, step.action, action.name))
+    spread = done.flat_map(action => action.spreads.map(name => (Text(component), name)))
+    for (_, needs) in Set.of(strongest(world, spread)) {
+      causes.push(Cause { needs, origin: :step(index) })
+    }
+  }
+
+  causes
+}
+
+fn check_plan(world: World, plan: Plan) {
+  jobs = plan.steps.map(step => (step.component, step.action))
+  expect jobs.sorted() == strongest(world, all_jobs(world, plan.changes)).sorted()
+
+  declared = world.policy.actions.map(action => action.name)
+  for at, step in plan.steps {
+    expect step.disruption == action_named(world, step.action).disruption
+
+    causes = expected_causes(world, plan, step.component)
+    covered = causes.filter(cause => covers(world, step.action, cause.needs))
+    expect step.causes.size == covered.size and Set.of(step.causes) == Set.of(covered)
+
+    for later in plan.steps[at + 1..] {
+      expect not component_named(world, step.component).depends_on.has(later.component)
+      if later.component == step.component {
+        expect (declared.find(step.action) else -1) < (declared.find(later.action) else -1)
+      }
+    }
+
+    // The changes behind a step are enough to bring it about.
+    behind = plan.changes_behind(at).map(index => plan.changes[index])
+    expect all_jobs(world, behind).has(jobs[at])
+  }
+}
+
+test "a plan has the model's steps and causes, in a valid order" {
+  world = random_world(each(0..2000))
+  planner = Planner.new(world.policy, world.components)
+  plan = planner.plan(world.batch)
+  expect plan.changes == world.batch
+  check_plan(world, plan)
+
+  backward = planner.plan(world.batch.reversed())
+  expect backward.steps.map(step => (step.component, step.action))
+    == plan.steps.map(step => (step.component, step.action))
+}
+
+fn worst(world: World, batch: [Change]) -> Int? {
+  all_jobs(world, batch).map(job => action_named(world, job.1).disruption).max()
+}
+
+test "a change is held back exactly when it would break the limit" {
+  world = random_world(each(0..500))
+  limit = each(-1..5)
+  split = Planner.new(world.policy, world.components).plan_within(world.batch, limit)
+  check_plan(world, split.now)
+  expect split.now.steps.all(step => step.disruption <= limit)
+
+  too_much = world.batch.filter(change => worst(world, [change]) is some(n) and n > limit)
+  expect split.deferred.map(deferred => deferred.change) == too_much
+  expect split.now.changes == world.batch.filter(change => not too_much.has(change))
+
+  for deferred in split.deferred {
+    peak = deferred.peak
+    expect peak.disruption == worst(world, [deferred.change])
+    expect peak.disruption == action_named(world, peak.action).disruption
+    expect all_jobs(world, [deferred.change]).has((peak.component, peak.action))
+  }
+}
