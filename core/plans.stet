@@ -44,3 +44,42 @@ pub fn Plan.changes_behind(self, step_index: Size) -> List<Int> {
 fn Step.earlier_steps(self) -> List<Int> {
   @causes.filter_map(cause => if cause.origin is :step(index) { Int(index) } else { none })
 }
+
+// Numbers the steps from 1, and lists each one's causes below it.
+pub Plan is Shown {
+  fn text(self) -> Text {
+    if @steps.is_empty() { return "nothing to do" }
+
+    var lines = List<Text>()
+    for index, step in @steps {
+      lines.push("{index + 1}. {step.action} {step.component}")
+      for cause in step.causes { lines.push("   {@describe(cause)}") }
+    }
+
+    lines.join("\n")
+  }
+}
+
+fn Plan.describe(self, cause: Cause) -> Text {
+  match cause.origin {
+    :change(index, reason) => "{@changes[index]} needs {cause.needs} ({describe_reason(reason)})"
+    :step(index) => {
+      step = @steps[index]
+      "{cause.needs} spreads from step {index + 1} ({step.action} {step.component})"
+    }
+  }
+}
+
+fn describe_reason(reason: Reason) -> Text {
+  match reason {
+    :rule(name) => "rule: {name}"
+    :possible_rule(name) => "can't compare the values, so assuming rule: {name}"
+    :default => "default: no rule recognizes it"
+  }
+}
+
+pub Deferred is Shown {
+  fn text(self) -> Text {
+    "{@change} needs {@peak.action} of {@peak.component} (disruption {@peak.disruption})"
+  }
+}

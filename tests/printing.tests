@@ -1,0 +1,32 @@
+import impact { Change }
+import ./shop { change, shop }
+
+test "a plan prints each step with its causes" {
+  resize = Change { component: "web", path: "disk.size", before: :text("1TB"), after: :int(5) }
+  expected = """
+    1. restart api
+       api memory: 1 -> 2 needs restart (rule: memory)
+    2. replace web
+       web disk.size: "1TB" -> 5 needs restart (can't compare the values, so assuming rule: disk grows)
+       web disk.size: "1TB" -> 5 needs replace (can't compare the values, so assuming rule: disk shrinks)
+       web disk.size: "1TB" -> 5 needs replace (default: no rule recognizes it)
+       reconnect spreads from step 1 (restart api)
+    """
+
+  expect "{shop().plan([resize, change("api", "memory")])}" == expected
+  expect "{shop().plan([])}" == "nothing to do"
+}
+
+test "a deferred change prints what holds it back" {
+  split = shop().plan_within([change("db", "key")], 1)
+  expect "{split.deferred[0]}" == "db key: 1 -> 2 needs restart of api (disruption 3)"
+}
+
+test "a refusal names the field" {
+  _ = shop().plan([change("db", "key"), change("db", "key")]) catch e {
+    expect "{e}" == "db key is changed twice in one batch"
+    return
+  }
+
+  expect false
+}
