@@ -20,6 +20,13 @@ pub data Action {
 type Entry { position: Int, disruption: Int, covered: Set<Text>, spreads: Set<Text> }
 
 pub type Actions { entries: Map<Text, Entry> }
+  // An action covers all that's covered by those that it covers.
+  claim every _, entry in @entries {
+    every name in entry.covered {
+      @entries.get(name) is some(weaker)
+        and every other in weaker.covered { entry.covered.has(other) }
+    }
+  }
 
 pub fn Actions.new(declared: [Action]) -> Actions {
   var positions = Map<Text, Int>()
@@ -49,8 +56,26 @@ pub fn Actions.new(declared: [Action]) -> Actions {
 
 // Everything that the action covers has to be added first.
 fn Actions.add(edit self, action: Action, position: Int) {
+  require not @has(action.name)
+
+  // It covers what it's declared to, directly or through others, and nothing more.
+  claim if succeeds {
+    every other: Text {
+      @covers(action.name, other)
+        == (other == action.name or action.covers.any(name => (old self).covers(name, other)))
+    }
+  }
+
   var covered = Set<Text>(), spreads = Set.of(action.spreads)
-  for name in action.covers {
+  for at, name in action.covers {
+    invariant every found in covered {
+      @entries.get(found) is some(entry) and every other in entry.covered { covered.has(other) }
+    }
+
+    invariant every other: Text {
+      covered.has(other) == action.covers[..at].any(done => @covers(done, other))
+    }
+
     weaker = @entries.get(name) else fail SetupError.unknown_action(name)
     if weaker.disruption > action.disruption {
       fail SetupError.covers_more_disruptive(action.name, name)
@@ -88,12 +113,33 @@ pub fn Actions.spreading_pairs(self) -> List<(Text, Text)> {
 
 // Drops repeats and whatever another of `needs` covers, and returns the rest in declared order.
 pub fn Actions.strongest(self, needs: [Text]) -> List<Text> {
+  claim every need in needs {
+    any action in result { @covers(action, need) }
+  }
+
+  claim every action in result { needs.has(action) }
+  claim @none_covers_another(result)
+
   var kept = List<Text>()
-  for need in needs {
+  for at, need in needs {
+    invariant every done in needs[..at] {
+      any action in kept { @covers(action, done) }
+    }
+
+    invariant every action in kept { needs.has(action) }
+    invariant @none_covers_another(kept)
+
     if kept.any(action => @covers(action, need)) { continue }
     kept.retain(action => not @covers(need, action))
     kept.push(need)
   }
 
   kept.sorted_by(action => @entry(action).position)
+}
+
+// Since an action covers itself, this also rules out repeats.
+spec fn Actions.none_covers_another(self, names: [Text]) -> Bool {
+  every i in 0..names.size {
+    every j in 0..names.size { i == j or not @covers(names[i], names[j]) }
+  }
 }

@@ -74,6 +74,21 @@ pub fn Rules.new(rules: [Rule], default: Str, actions: Actions) -> Rules {
 
 // Returns what a change to a component of this kind demands, in the order of the rules.
 pub fn Rules.demands(self, change: Change, kind: Str) -> List<Demand> {
+  spec is_changed = not change.before.is_same_as(change.after)
+
+  // No rule that matches, or that might, is passed over.
+  claim every matcher in @matchers {
+    if is_changed and matcher.judge(change, split_path(change.path), kind) is not :no {
+      every action in matcher.rule.needs { result.any(demand => demand.action == action) }
+    }
+  }
+
+  // The default is demanded exactly when no rule recognizes the change.
+  claim result.has(Demand { action: @default, reason: :default })
+    == (is_changed and every matcher in @matchers {
+      matcher.judge(change, split_path(change.path), kind) is not :yes
+    })
+
   if change.before.is_same_as(change.after) { return [] }
 
   names = split_path(change.path)
