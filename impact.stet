@@ -10,10 +10,11 @@ import ./core/changes
 import ./core/components { Components }
 import ./core/conditions
 import ./core/errors
+import ./core/guarantees { has_no_covered_step, is_met }
 import ./core/peaks { Peaks }
 import ./core/plans
 import ./core/rules { Rules }
-import ./core/scheduling { schedule }
+import ./core/scheduling { causes_at, schedule }
 import ./core/values
 
 // What you declare.
@@ -61,6 +62,9 @@ pub fn Planner.new(policy: Policy, declared: [Component]) -> Planner fails Setup
 
 // Returns the steps that apply all of the batch, with no step that another makes unnecessary.
 pub fn Planner.plan(self, batch: [Change]) -> Plan fails BatchError {
+  claim succeeds == @is_valid(batch)
+  claim if succeeds { identical(result.changes, batch) and @is_sound(result) }
+
   @check(batch)
   @plan_checked(batch)
 }
@@ -83,6 +87,8 @@ pub fn Planner.plan_within(self, batch: [Change], limit: Int) -> Split fails Bat
 }
 
 fn Planner.check(self, batch: [Change]) fails BatchError {
+  claim succeeds == @is_valid(batch)
+
   var fields = Set<(Text, Text)>()
   for change in batch {
     if @components.get(change.component) is none { fail :unknown_component(change.component) }
@@ -93,6 +99,9 @@ fn Planner.check(self, batch: [Change]) fails BatchError {
 }
 
 fn Planner.plan_checked(self, take batch: List<Change>) -> Plan {
+  proved require every change in batch { @components.get(change.component) is not none }
+  claim identical(result.changes, old batch) and @is_sound(result)
+
   steps = schedule(@actions, @components, @causes_by_component(batch))
   Plan { changes: batch, steps }
 }
@@ -109,6 +118,12 @@ fn Planner.demands(self, change: Change) -> List<rules.Demand> {
 }
 
 fn Planner.causes_by_component(self, batch: [Change]) -> Map<Text, List<Cause>> {
+  claim every index, change in batch {
+    every demand in @demands(change) {
+      causes_at(result, change.component).has(cause_of(demand, index))
+    }
+  }
+
   var needed = Map<Text, List<Cause>>()
   for index, change in batch {
     for demand in @demands(change) {
@@ -118,4 +133,27 @@ fn Planner.causes_by_component(self, batch: [Change]) -> Map<Text, List<Cause>> 
   }
 
   needed
+}
+
+// The claims above are written in terms of these definitions.
+
+// Every change is to a declared component, and no two are to the same field.
+spec fn Planner.is_valid(self, batch: [Change]) -> Bool {
+  every at, change in batch {
+    @components.get(change.component) is not none and every earlier in batch[..at] {
+      earlier.component != change.component or earlier.path != change.path
+    }
+  }
+}
+
+spec fn cause_of(demand: rules.Demand, index: Size) -> Cause {
+  Cause { needs: demand.action, origin: :change(index, demand.reason) }
+}
+
+spec fn Planner.is_sound(self, plan: Plan) -> Bool {
+  has_no_covered_step(@actions, plan.steps) and every index, change in plan.changes {
+    every demand in @demands(change) {
+      is_met(@actions, plan.steps, change.component, cause_of(demand, index))
+    }
+  }
 }

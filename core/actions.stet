@@ -138,7 +138,7 @@ pub fn Actions.strongest(self, needs: [Text]) -> List<Text> {
 }
 
 // Since an action covers itself, this also rules out repeats.
-spec fn Actions.none_covers_another(self, names: [Text]) -> Bool {
+pub spec fn Actions.none_covers_another(self, names: [Text]) -> Bool {
   every i in 0..names.size {
     every j in 0..names.size { i == j or not @covers(names[i], names[j]) }
   }

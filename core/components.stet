@@ -12,8 +12,14 @@ pub data Component {
   depends_on: List<Text> = [],
 }
 
-// In `ordered`, each component comes after all that it depends on.
 pub type Components { pub readonly ordered: List<Component>, positions: Map<Text, Size> }
+  claim every at, component in @ordered { @positions.get(component.name) == at }
+  claim every name, at in @positions { at < @ordered.size and @ordered[at].name == name }
+
+  // Each component comes after all that it depends on.
+  claim every at, component in @ordered {
+    every name in component.depends_on { @is_among_first(name, at) }
+  }
 
 pub fn Components.new(declared: [Component]) -> Components {
   var positions = Map<Text, Int>()
@@ -31,6 +37,8 @@ pub fn Components.new(declared: [Component]) -> Components {
   var components = Components { ordered: [], positions: Map() }
   for name in names_in_order {
     position = positions.get(name) else fail SetupError.unknown_component(name)
+
+    // allow(slow-guard): it confirms the order, at one lookup for each dependency.
     components.add(declared[position])
   }
 
@@ -39,8 +47,17 @@ pub fn Components.new(declared: [Component]) -> Components {
 
 // Everything that the component depends on has to be added first.
 fn Components.add(edit self, component: Component) {
+  require not @positions.has(component.name)
+  require component.depends_on.all(name => @positions.has(name))
+
+  depends_on = Set.of(component.depends_on).keys()
   @positions[component.name] = @ordered.size
-  @ordered.push(Component { ..component, depends_on: Set.of(component.depends_on).into_list() })
+  @ordered.push(Component { ..component, depends_on })
 }
 
 pub fn Components.get(self, name: Str) -> read Component? { @ordered[try @positions.get(name)] }
+
+// Whether a component of this name is one of the first `count` in order.
+pub spec fn Components.is_among_first(self, name: Str, count: Int) -> Bool {
+  @positions.get(name) is some(at) and at < count
+}

@@ -2,6 +2,7 @@
 
 import ./actions { Actions }
 import ./components { Components }
+import ./guarantees { has_no_covered_step, is_met }
 import ./plans { Cause, Step }
 
 // `needed` has the causes that each component's own changes give it.
@@ -10,35 +11,63 @@ pub fn schedule(
   components: Components,
   needed: Map<Text, List<Cause>>,
 ) -> List<Step> {
+  claim has_no_covered_step(actions, result)
+  claim every component in components.ordered {
+    every cause in causes_at(needed, component.name) {
+      is_met(actions, result, component.name, cause)
+    }
+  }
+
   // Dependencies come first, so one pass is enough. `passed_on` has the causes that each finished
   // component gives to its dependents.
   var steps = List<Step>(), passed_on = Map<Text, List<Cause>>()
-  for component in components.ordered {
+  for at, component in components.ordered {
+    invariant every step in steps { components.is_among_first(step.component, at) }
+    invariant has_no_covered_step(actions, steps)
+    invariant every done in components.ordered[..at] {
+      every cause in causes_at(needed, done.name) { is_met(actions, steps, done.name, cause) }
+    }
+
     var causes = causes_at(needed, component.name)
     for dependency in component.depends_on { causes.append(causes_at(passed_on, dependency)) }
 
-    for step in steps_for(actions, component.name, causes) {
-      for needs in actions.spreads(step.action) {
-        passed_on.get_or_insert(component.name, []).push(Cause { needs, origin: :step(steps.size) })
-      }
-
-      steps.push(step)
+    added = steps_for(actions, component.name, causes)
+    if not added.is_empty() {
+      passed_on[component.name] = spread_by(actions, added, steps.size)
     }
+
+    steps.append(added)
   }
 
   steps
 }
 
-fn causes_at(causes: Map<Text, List<Cause>>, component: Str) -> List<Cause> {
+pub fn causes_at(causes: Map<Text, List<Cause>>, component: Str) -> List<Cause> {
   causes.get(component) else []
 }
 
 // The fewest steps on one component that take care of all these causes.
 fn steps_for(actions: Actions, component: Str, causes: [Cause]) -> List<Step> {
+  claim every step in result { step.component == component }
+  claim has_no_covered_step(actions, result)
+  claim every cause in causes { is_met(actions, result, component, cause) }
+
   actions.strongest(causes.map(cause => cause.needs)).map(action => Step {
     component,
     action,
     disruption: actions.disruption(action),
     causes: causes.filter(cause => actions.covers(action, cause.needs)),
   })
+}
+
+// What these steps make each dependent need, if the first of them is at index `start` in the plan.
+fn spread_by(actions: Actions, steps: [Step], start: Size) -> List<Cause> {
+  var causes = List<Cause>()
+  for at, step in steps {
+    for needs in actions.spreads(step.action) {
+      causes.push(Cause { needs, origin: :step(start + at) })
+    }
+  }
+
+  causes
 }

@@ -1,0 +1,24 @@
+// What makes a list of steps right. Only claims use these definitions.
+
+import ./actions { Actions }
+import ./plans { Cause, Step }
+
+// Some step on the component is strong enough for this cause, and lists it.
+pub spec fn is_met(actions: Actions, steps: [Step], component: Str, cause: Cause) -> Bool {
+  any step in steps {
+    step.component == component
+      and actions.covers(step.action, cause.needs)
+      and step.causes.has(cause)
+  }
+}
+
+// No step repeats another on its component, or is covered by one.
+pub spec fn has_no_covered_step(actions: Actions, steps: [Step]) -> Bool {
+  every i in 0..steps.size {
+    every j in 0..steps.size {
+      if i != j and steps[i].component == steps[j].component {
+        not actions.covers(steps[i].action, steps[j].action)
+      }
+    }
+  }
+}
