@@ -10,7 +10,7 @@ import ./core/changes
 import ./core/components { Components }
 import ./core/conditions
 import ./core/errors
-import ./core/guarantees { has_no_covered_step, is_met }
+import ./core/guarantees { has_dependencies_first, has_no_covered_step, is_kept_up, is_met }
 import ./core/peaks { Peaks }
 import ./core/plans
 import ./core/rules { Rules }
@@ -151,9 +151,12 @@ spec fn cause_of(demand: rules.Demand, index: Size) -> Cause {
 }
 
 spec fn Planner.is_sound(self, plan: Plan) -> Bool {
-  has_no_covered_step(@actions, plan.steps) and every index, change in plan.changes {
-    every demand in @demands(change) {
-      is_met(@actions, plan.steps, change.component, cause_of(demand, index))
+  has_no_covered_step(@actions, plan.steps)
+    and has_dependencies_first(@components, plan.steps)
+    and (every component in @components.ordered { is_kept_up(@actions, plan.steps, component) })
+    and every index, change in plan.changes {
+      every demand in @demands(change) {
+        is_met(@actions, plan.steps, change.component, cause_of(demand, index))
+      }
     }
-  }
 }

@@ -61,3 +61,7 @@ pub fn Components.get(self, name: Str) -> read Component? { @ordered[try @positi
 pub spec fn Components.is_among_first(self, name: Str, count: Int) -> Bool {
   @positions.get(name) is some(at) and at < count
 }
+
+pub spec fn Components.depends_on(self, dependent: Str, dependency: Str) -> Bool {
+  @get(dependent) is some(component) and component.depends_on.has(dependency)
+}

@@ -1,6 +1,7 @@
 // What makes a list of steps right. Only claims use these definitions.
 
 import ./actions { Actions }
+import ./components { Component, Components }
 import ./plans { Cause, Step }
 
 // Some step on the component is strong enough for this cause, and lists it.
@@ -19,6 +20,26 @@ pub spec fn has_no_covered_step(actions: Actions, steps: [Step]) -> Bool {
       if i != j and steps[i].component == steps[j].component {
         not actions.covers(steps[i].action, steps[j].action)
       }
+    }
+  }
+}
+
+// Whatever a step spreads to this component is taken care of.
+pub spec fn is_kept_up(actions: Actions, steps: [Step], component: Component) -> Bool {
+  every index, step in steps {
+    if component.depends_on.has(step.component) {
+      every needs in actions.spreads(step.action) {
+        is_met(actions, steps, component.name, Cause { needs, origin: :step(index) })
+      }
+    }
+  }
+}
+
+// A component's steps come after all those of the components that it depends on.
+pub spec fn has_dependencies_first(components: Components, steps: [Step]) -> Bool {
+  every i in 0..steps.size {
+    every j in 0..steps.size {
+      if components.depends_on(steps[j].component, steps[i].component) { i < j }
     }
   }
 }

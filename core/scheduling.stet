@@ -1,8 +1,8 @@
 // Turns what each component needs into steps, and spreads those to its dependents.
 
 import ./actions { Actions }
-import ./components { Components }
-import ./guarantees { has_no_covered_step, is_met }
+import ./components { Component, Components }
+import ./guarantees { has_dependencies_first, has_no_covered_step, is_kept_up, is_met }
 import ./plans { Cause, Step }
 
 // `needed` has the causes that each component's own changes give it.
@@ -18,6 +18,9 @@ pub fn schedule(
     }
   }
 
+  claim every component in components.ordered { is_kept_up(actions, result, component) }
+  claim has_dependencies_first(components, result)
+
   // Dependencies come first, so one pass is enough. `passed_on` has the causes that each finished
   // component gives to its dependents.
   var steps = List<Step>(), passed_on = Map<Text, List<Cause>>()
@@ -28,9 +31,15 @@ pub fn schedule(
       every cause in causes_at(needed, done.name) { is_met(actions, steps, done.name, cause) }
     }
 
-    var causes = causes_at(needed, component.name)
-    for dependency in component.depends_on { causes.append(causes_at(passed_on, dependency)) }
+    invariant has_dependencies_first(components, steps)
+    invariant every done in components.ordered[..at] { is_kept_up(actions, steps, done) }
+    invariant every index, step in steps {
+      every needs in actions.spreads(step.action) {
+        causes_at(passed_on, step.component).has(Cause { needs, origin: :step(index) })
+      }
+    }
 
+    causes = causes_for(component, needed, passed_on)
     added = steps_for(actions, component.name, causes)
     if not added.is_empty() {
       passed_on[component.name] = spread_by(actions, added, steps.size)
@@ -44,6 +53,22 @@ pub fn schedule(
 
 pub fn causes_at(causes: Map<Text, List<Cause>>, component: Str) -> List<Cause> {
   causes.get(component) else []
+}
+
+// What a component's own changes need, and then what its dependencies spread to it.
+fn causes_for(
+  component: Component,
+  needed: Map<Text, List<Cause>>,
+  passed_on: Map<Text, List<Cause>>,
+) -> List<Cause> {
+  claim every cause in causes_at(needed, component.name) { result.has(cause) }
+  claim every dependency in component.depends_on {
+    every cause in causes_at(passed_on, dependency) { result.has(cause) }
+  }
+
+  var causes = causes_at(needed, component.name)
+  for dependency in component.depends_on { causes.append(causes_at(passed_on, dependency)) }
+  causes
 }
 
 // The fewest steps on one component that take care of all these causes.
@@ -62,6 +87,12 @@ fn steps_for(actions: Actions, component: Str, causes: [Cause]) -> List<Step> {
 
 // What these steps make each dependent need, if the first of them is at index `start` in the plan.
 fn spread_by(actions: Actions, steps: [Step], start: Size) -> List<Cause> {
+  claim every at, step in steps {
+    every needs in actions.spreads(step.action) {
+      result.has(Cause { needs, origin: :step(start + at) })
+    }
+  }
+
   var causes = List<Cause>()
   for at, step in steps {
     for needs in actions.spreads(step.action) {
