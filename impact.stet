@@ -10,7 +10,9 @@ import ./core/changes
 import ./core/components { Components }
 import ./core/conditions
 import ./core/errors
-import ./core/guarantees { has_dependencies_first, has_no_covered_step, is_kept_up, is_met }
+import ./core/guarantees {
+  has_dependencies_first, has_no_covered_step, is_called_for, is_kept_up, is_met, is_spread_by,
+}
 import ./core/peaks { Peaks }
 import ./core/plans
 import ./core/rules { Rules }
@@ -124,6 +126,10 @@ fn Planner.causes_by_component(self, batch: [Change]) -> Map<Text, List<Cause>> 
     }
   }
 
+  claim every name: Text {
+    every cause in causes_at(result, name) { @is_demanded_by(batch, name, cause) }
+  }
+
   var needed = Map<Text, List<Cause>>()
   for index, change in batch {
     for demand in @demands(change) {
@@ -150,8 +156,26 @@ spec fn cause_of(demand: rules.Demand, index: Size) -> Cause {
   Cause { needs: demand.action, origin: :change(index, demand.reason) }
 }
 
+// The cause names a change to this component, which does demand what the cause needs.
+spec fn Planner.is_demanded_by(self, batch: [Change], component: Str, cause: Cause) -> Bool {
+  cause.origin is :change(index, reason)
+    and index < batch.size
+    and batch[index].component == component
+    and @demands(batch[index]).has(rules.Demand { action: cause.needs, reason })
+}
+
+spec fn Planner.has_only_real_causes(self, plan: Plan) -> Bool {
+  every step in plan.steps {
+    is_called_for(@actions, step) and every cause in step.causes {
+      @is_demanded_by(plan.changes, step.component, cause)
+        or is_spread_by(@actions, @components, plan.steps, step.component, cause)
+    }
+  }
+}
+
 spec fn Planner.is_sound(self, plan: Plan) -> Bool {
   has_no_covered_step(@actions, plan.steps)
+    and @has_only_real_causes(plan)
     and has_dependencies_first(@components, plan.steps)
     and (every component in @components.ordered { is_kept_up(@actions, plan.steps, component) })
     and every index, change in plan.changes {

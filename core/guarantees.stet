@@ -43,3 +43,24 @@ pub spec fn has_dependencies_first(components: Components, steps: [Step]) -> Boo
     }
   }
 }
+
+// The step's action is exactly what one of its causes needs, so it's no stronger than it has to be.
+pub spec fn is_called_for(actions: Actions, step: Step) -> Bool {
+  step.disruption == actions.disruption(step.action)
+    and any cause in step.causes { cause.needs == step.action }
+}
+
+// The cause names one of these steps, which is on a dependency and does spread what the cause
+// needs.
+pub spec fn is_spread_by(
+  actions: Actions,
+  components: Components,
+  steps: [Step],
+  component: Str,
+  cause: Cause,
+) -> Bool {
+  cause.origin is :step(index)
+    and index < steps.size
+    and components.depends_on(component, steps[index].component)
+    and actions.spreads(steps[index].action).has(cause.needs)
+}

@@ -2,7 +2,9 @@
 
 import ./actions { Actions }
 import ./components { Component, Components }
-import ./guarantees { has_dependencies_first, has_no_covered_step, is_kept_up, is_met }
+import ./guarantees {
+  has_dependencies_first, has_no_covered_step, is_called_for, is_kept_up, is_met, is_spread_by,
+}
 import ./plans { Cause, Step }
 
 // `needed` has the causes that each component's own changes give it.
@@ -20,6 +22,13 @@ pub fn schedule(
 
   claim every component in components.ordered { is_kept_up(actions, result, component) }
   claim has_dependencies_first(components, result)
+  claim every step in result { is_called_for(actions, step) }
+  claim every step in result {
+    every cause in step.causes {
+      causes_at(needed, step.component).has(cause)
+        or is_spread_by(actions, components, result, step.component, cause)
+    }
+  }
 
   // Dependencies come first, so one pass is enough. `passed_on` has the causes that each finished
   // component gives to its dependents.
@@ -36,6 +45,23 @@ pub fn schedule(
     invariant every index, step in steps {
       every needs in actions.spreads(step.action) {
         causes_at(passed_on, step.component).has(Cause { needs, origin: :step(index) })
+      }
+    }
+
+    invariant every step in steps { is_called_for(actions, step) }
+    invariant every step in steps {
+      every cause in step.causes {
+        causes_at(needed, step.component).has(cause)
+          or is_spread_by(actions, components, steps, step.component, cause)
+      }
+    }
+
+    invariant every name: Text {
+      every cause in causes_at(passed_on, name) {
+        cause.origin is :step(index)
+          and index < steps.size
+          and steps[index].component == name
+          and actions.spreads(steps[index].action).has(cause.needs)
       }
     }
 
@@ -66,6 +92,11 @@ fn causes_for(
     every cause in causes_at(passed_on, dependency) { result.has(cause) }
   }
 
+  claim every cause in result {
+    causes_at(needed, component.name).has(cause)
+      or any dependency in component.depends_on { causes_at(passed_on, dependency).has(cause) }
+  }
+
   var causes = causes_at(needed, component.name)
   for dependency in component.depends_on { causes.append(causes_at(passed_on, dependency)) }
   causes
@@ -73,7 +104,11 @@ fn causes_for(
 
 // The fewest steps on one component that take care of all these causes.
 fn steps_for(actions: Actions, component: Str, causes: [Cause]) -> List<Step> {
-  claim every step in result { step.component == component }
+  claim every step in result { step.component == component and is_called_for(actions, step) }
+  claim every step in result {
+    every cause in step.causes { causes.has(cause) }
+  }
+
   claim has_no_covered_step(actions, result)
   claim every cause in causes { is_met(actions, result, component, cause) }
 
@@ -91,6 +126,12 @@ fn spread_by(actions: Actions, steps: [Step], start: Size) -> List<Cause> {
     every needs in actions.spreads(step.action) {
       result.has(Cause { needs, origin: :step(start + at) })
     }
+  }
+
+  claim every cause in result {
+    cause.origin is :step(index)
+      and start <= index < start + steps.size
+      and actions.spreads(steps[index - start].action).has(cause.needs)
   }
 
   var causes = List<Cause>()
