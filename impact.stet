@@ -54,6 +54,7 @@ pub data Policy {
 
 // A policy and a set of components that have been checked. It can plan any number of batches.
 pub type Planner { actions: Actions, rules: Rules, components: Components, peaks: Peaks }
+  claim @peaks.is_complete(@actions, @components)
 
 pub fn Planner.new(policy: Policy, declared: [Component]) -> Planner fails SetupError {
   known = Actions.new(policy.actions)
@@ -74,6 +75,24 @@ pub fn Planner.plan(self, batch: [Change]) -> Plan fails BatchError {
 // Plans the changes that need nothing more disruptive than `limit`, on their own component or on
 // any that their actions spread to, and returns the others with what holds each back.
 pub fn Planner.plan_within(self, batch: [Change], limit: Int) -> Split fails BatchError {
+  claim succeeds == @is_valid(batch)
+  claim if succeeds { @is_sound(result.now) }
+  claim if succeeds {
+    every step in result.now.steps { step.disruption <= limit }
+  }
+
+  // The two parts have all of the batch between them, in its order.
+  claim if succeeds {
+    identical(result.now.changes, batch.filter(change => @fits(change, limit)))
+  }
+
+  claim if succeeds {
+    identical(
+      result.deferred.map(each => each.change),
+      batch.filter(change => not @fits(change, limit)),
+    )
+  }
+
   @check(batch)
 
   var fitting = List<Change>(), deferred = List<Deferred>()
@@ -85,7 +104,12 @@ pub fn Planner.plan_within(self, batch: [Change], limit: Int) -> Split fails Bat
     }
   }
 
-  Split { now: @plan_checked(fitting), deferred }
+  now = @plan_checked(fitting)
+  prove every at in 0..now.steps.size { now.steps[at].disruption <= limit } by {
+    stays_under(self, now, limit, at)
+  }
+
+  Split { now, deferred }
 }
 
 fn Planner.check(self, batch: [Change]) fails BatchError {
@@ -110,6 +134,10 @@ fn Planner.plan_checked(self, take batch: List<Change>) -> Plan {
 
 // Returns none if the change needs no action.
 fn Planner.peak(self, change: Change) -> Peak? {
+  claim every limit: Int {
+    @fits(change, limit) == not (result is some(peak) and peak.disruption > limit)
+  }
+
   each = @demands(change).map(demand => @peaks.of(@actions, change.component, demand.action))
   each.max_by(peak => peak.disruption)
 }
@@ -183,4 +211,27 @@ spec fn Planner.is_sound(self, plan: Plan) -> Bool {
         is_met(@actions, plan.steps, change.component, cause_of(demand, index))
       }
     }
+}
+
+spec fn Planner.fits(self, change: Change, limit: Int) -> Bool {
+  every demand in @demands(change) {
+    @peaks.height(@actions, change.component, demand.action) <= limit
+  }
+}
+
+// A step is called for by a change that fits, or by an earlier step whose peak is no lower.
+proof fn stays_under(planner: Planner, plan: Plan, limit: Int, at: Int) {
+  require planner.has_only_real_causes(plan), has_dependencies_first(planner.components, plan.steps)
+  require every change in plan.changes { planner.fits(change, limit) }
+  require 0 <= at < plan.steps.size
+  decreases at
+  claim planner.peaks.height(planner.actions, plan.steps[at].component, plan.steps[at].action)
+    <= limit
+
+  step = plan.steps[at]
+  if step.causes.first_where(cause => cause.needs == step.action) is some(cause)
+      and cause.origin is :step(earlier) {
+    prove is_spread_by(planner.actions, planner.components, plan.steps, step.component, cause)
+    stays_under(planner, plan, limit, earlier)
+  }
 }

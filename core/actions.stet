@@ -108,6 +108,12 @@ pub fn Actions.spreads(self, name: Str) -> List<Text> { @strongest(@entry(name).
 
 // Each action, paired with each one that it spreads.
 pub fn Actions.spreading_pairs(self) -> List<(Text, Text)> {
+  claim every action: Text {
+    if @has(action) {
+      every spread in @spreads(action) { result.has((action, spread)) }
+    }
+  }
+
   @entries.keys().flat_map(action => @spreads(action).map(spread => (action, spread)))
 }
 

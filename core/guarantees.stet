@@ -46,7 +46,8 @@ pub spec fn has_dependencies_first(components: Components, steps: [Step]) -> Boo
 
 // The step's action is exactly what one of its causes needs, so it's no stronger than it has to be.
 pub spec fn is_called_for(actions: Actions, step: Step) -> Bool {
-  step.disruption == actions.disruption(step.action)
+  actions.has(step.action)
+    and step.disruption == actions.disruption(step.action)
     and any cause in step.causes { cause.needs == step.action }
 }
 
