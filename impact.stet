@@ -96,7 +96,14 @@ pub fn Planner.plan_within(self, batch: [Change], limit: Int) -> Split fails Bat
   @check(batch)
 
   var fitting = List<Change>(), deferred = List<Deferred>()
-  for change in batch {
+  for at, change in batch {
+    // These two keep the proof quick.
+    invariant identical(fitting, batch[..at].filter(done => @fits(done, limit)))
+    invariant identical(
+      deferred.map(each => each.change),
+      batch[..at].filter(done => not @fits(done, limit)),
+    )
+
     if @peak(change) is some(peak) and peak.disruption > limit {
       deferred.push(Deferred { change, peak })
     } else {
@@ -105,8 +112,8 @@ pub fn Planner.plan_within(self, batch: [Change], limit: Int) -> Split fails Bat
   }
 
   now = @plan_checked(fitting)
-  prove every at in 0..now.steps.size { now.steps[at].disruption <= limit } by {
-    stays_under(self, now, limit, at)
+  prove every i in 0..now.steps.size { now.steps[i].disruption <= limit } by {
+    stays_under(self, now, limit, i)
   }
 
   Split { now, deferred }

@@ -49,6 +49,18 @@ fn Matcher.judge(self, change: Change, names: [Str], kind: Str) -> Verdict {
   both(both(before, after), @rule.direction.judge(change.before, change.after, @rule.order))
 }
 
+fn Matcher.demands(self, verdict: Verdict) -> List<Demand> {
+  claim every demand in result { demand.reason is not :default }
+  claim identical(
+    result.map(demand => demand.action),
+    if verdict is :no { [] } else { @rule.needs },
+  )
+
+  if verdict is :no { return [] }
+  reason: Reason = if verdict is :yes { :rule(@rule.name) } else { :possible_rule(@rule.name) }
+  @rule.needs.map(action => Demand { action, reason })
+}
+
 pub type Rules { matchers: List<Matcher>, default: Text }
 
 pub fn Rules.new(rules: [Rule], default: Str, actions: Actions) -> Rules {
@@ -75,34 +87,37 @@ pub fn Rules.new(rules: [Rule], default: Str, actions: Actions) -> Rules {
 // Returns what a change to a component of this kind demands, in the order of the rules.
 pub fn Rules.demands(self, change: Change, kind: Str) -> List<Demand> {
   spec is_changed = not change.before.is_same_as(change.after)
+  spec path = split_path(change.path)
 
-  // No rule that matches, or that might, is passed over.
-  claim every matcher in @matchers {
-    if is_changed and matcher.judge(change, split_path(change.path), kind) is not :no {
-      every action in matcher.rule.needs { result.any(demand => demand.action == action) }
-    }
+  // A change demands what each rule that matches it, or might, does. It demands the default exactly
+  // when no rule recognizes it, and it demands nothing else.
+  claim every demand: Demand {
+    result.has(demand)
+      == (is_changed
+        and if demand.reason is :default {
+          demand.action == @default
+            and @matchers.all(matcher => matcher.judge(change, path, kind) is not :yes)
+        } else {
+          @matchers.any(matcher => matcher.demands(matcher.judge(change, path, kind)).has(demand))
+        })
   }
-
-  // The default is demanded exactly when no rule recognizes the change.
-  claim result.has(Demand { action: @default, reason: :default })
-    == (is_changed and every matcher in @matchers {
-      matcher.judge(change, split_path(change.path), kind) is not :yes
-    })
 
   if change.before.is_same_as(change.after) { return [] }
 
   names = split_path(change.path)
   var demands = List<Demand>(), is_recognized = false
-  for matcher in @matchers {
-    verdict = matcher.judge(change, names, kind)
-    if verdict is :no { continue }
-    if verdict is :yes { is_recognized = true }
+  for at, matcher in @matchers {
+    invariant is_recognized == @matchers[..at].any(done => done.judge(change, names, kind) is :yes)
+    invariant every demand: Demand {
+      demands.has(demand)
+        == @matchers[..at].any(done => done.demands(done.judge(change, names, kind)).has(demand))
+    }
 
-    name = matcher.rule.name
-    reason: Reason = if verdict is :yes { :rule(name) } else { :possible_rule(name) }
-    for action in matcher.rule.needs { demands.push_unique(Demand { action, reason }) }
+    verdict = matcher.judge(change, names, kind)
+    if verdict is :yes { is_recognized = true }
+    demands.append(matcher.demands(verdict))
   }
 
   if not is_recognized { demands.push(Demand { action: @default, reason: :default }) }
-  demands
+  Set.of(demands).keys()
 }

@@ -122,6 +122,7 @@ fn steps_for(actions: Actions, component: Str, causes: [Cause]) -> List<Step> {
 
 // What these steps make each dependent need, if the first of them is at index `start` in the plan.
 fn spread_by(actions: Actions, steps: [Step], start: Size) -> List<Cause> {
+  proved require start + steps.size <= Size.largest()
   claim every at, step in steps {
     every needs in actions.spreads(step.action) {
       result.has(Cause { needs, origin: :step(start + at) })
