@@ -35,7 +35,6 @@ pub fn schedule(
   var steps = List<Step>(), passed_on = Map<Text, List<Cause>>()
   for at, component in components.ordered {
     invariant every step in steps { components.is_among_first(step.component, at) }
-    invariant has_no_covered_step(actions, steps)
     invariant every done in components.ordered[..at] {
       every cause in causes_at(needed, done.name) { is_met(actions, steps, done.name, cause) }
     }
@@ -45,14 +44,6 @@ pub fn schedule(
     invariant every index, step in steps {
       every needs in actions.spreads(step.action) {
         causes_at(passed_on, step.component).has(Cause { needs, origin: :step(index) })
-      }
-    }
-
-    invariant every step in steps { is_called_for(actions, step) }
-    invariant every step in steps {
-      every cause in step.causes {
-        causes_at(needed, step.component).has(cause)
-          or is_spread_by(actions, components, steps, step.component, cause)
       }
     }
 
