@@ -1,4 +1,4 @@
-import impact { Change }
+import impact { Change, SetupError }
 import ./shop { change, shop }
 
 test "a plan prints each step with its causes" {
@@ -29,4 +29,12 @@ test "a refusal names the field" {
   }
 
   expect false
+}
+
+test "a setup error says what to mend" {
+  expect "{SetupError.unknown_action("reboot")}" == "no action is named reboot"
+  expect "{SetupError.covers_more_disruptive("reload", "restart")}"
+    == "reload covers restart, so its disruption can't be lower"
+  expect "{SetupError.dependency_cycle(["api", "db"])}"
+    == "these components depend on each other in a cycle: api, db"
 }
