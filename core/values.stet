@@ -19,6 +19,8 @@ pub Value is Shown {
 
 // Like `==`, except that numbers are compared by their exact values, so 2 is the same as 2.0.
 pub fn Value.is_same_as(self, other: Value) -> Bool {
+  claim result == are_same(self, other)
+
   self == other or compare_numbers(self, other) == :equal
 }
 
@@ -36,6 +38,10 @@ pub type Order =
 
 // Says how `a` compares with `b`, or returns none if this order has no place for one of them.
 pub fn Order.compare(self, a: Value, b: Value) -> Comparison? {
+  claim (result == :less) == @has_less(a, b)
+  claim (result == :equal) == @has_equal(a, b)
+  claim (result == :greater) == @has_greater(a, b)
+
   if a is :absent or b is :absent { return none }
 
   match self {
@@ -77,4 +83,77 @@ table opposite(comparison: Comparison) -> Comparison {
   :less    => :greater
   :equal   => :equal
   :greater => :less
+}
+
+// The claims above are written in terms of these definitions, which call none of the code.
+
+pub spec fn are_same(a: Value, b: Value) -> Bool {
+  match a {
+    :absent => b is :absent
+    :bool(x) => b is :bool(y) and x == y
+    :text(x) => b is :text(y) and x == y
+    :int(_) | :float(_) => are_equal_numbers(a, b)
+  }
+}
+
+spec fn are_equal_numbers(a: Value, b: Value) -> Bool {
+  match a {
+    :int(x) => (b is :int(y) and x == y) or (b is :float(y) and is_exactly(y, x))
+    :float(x) => (b is :float(y) and x == y) or (b is :int(y) and is_exactly(x, y))
+    else => false
+  }
+}
+
+// Each converts to the other, so nothing was rounded away in either direction.
+spec fn is_exactly(float: F64, int: Int) -> Bool { float.to_int() == int and F64(int) == float }
+
+spec fn is_smaller_number(a: Value, b: Value) -> Bool {
+  match a {
+    :int(x) => (b is :int(y) and x < y) or (b is :float(y) and is_above(y, x))
+    :float(x) => (b is :float(y) and x < y) or (b is :int(y) and is_below(x, y))
+    else => false
+  }
+}
+
+// A float's whole part decides, and then its fraction. One that's beyond all Ints goes by its sign.
+spec fn is_above(float: F64, int: Int) -> Bool {
+  whole = float.to_int() else return float > 0.0
+  whole > int or (whole == int and float > F64(int))
+}
+
+spec fn is_below(float: F64, int: Int) -> Bool {
+  whole = float.to_int() else return float < 0.0
+  whole < int or (whole == int and float < F64(int))
+}
+
+spec fn comes_earlier(names: [Text], a: Value, b: Value) -> Bool {
+  a is :text(x)
+    and b is :text(y)
+    and names.find(x) is some(i)
+    and names.find(y) is some(j)
+    and i < j
+}
+
+spec fn Order.has_less(self, a: Value, b: Value) -> Bool {
+  match self {
+    :numbers => is_smaller_number(a, b)
+    :scale(names) => comes_earlier(names, a, b)
+    :custom(compare) => a is not :absent and b is not :absent and compare(a, b) == :less
+  }
+}
+
+spec fn Order.has_equal(self, a: Value, b: Value) -> Bool {
+  match self {
+    :numbers => are_equal_numbers(a, b)
+    :scale(names) => a is :text(x) and b is :text(y) and x == y and names.has(x)
+    :custom(compare) => a is not :absent and b is not :absent and compare(a, b) == :equal
+  }
+}
+
+spec fn Order.has_greater(self, a: Value, b: Value) -> Bool {
+  match self {
+    :numbers => is_smaller_number(b, a)
+    :scale(names) => comes_earlier(names, b, a)
+    :custom(compare) => a is not :absent and b is not :absent and compare(a, b) == :greater
+  }
 }

@@ -43,3 +43,29 @@ expect Value.int(2).is_same_as(:float(2.0)) and Value.text("a").is_same_as(:text
 expect not Value.int(2).is_same_as(:text("2")) and not Value.absent.is_same_as(:text(""))
 expect not Value.float(0.0 / 0.0).is_same_as(:float(0.0 / 0.0))
 expect "{Value.text("a\nb")} {Value.absent} {Value.float(1.5)}" == `"a\nb" (absent) 1.5`
+
+test "values that are nearly the same are different" {
+  (a, b) = each(
+    (Value.text("Prod"), Value.text("prod")),
+    (Value.text("prod"), Value.text("prod ")),
+    (Value.text("1.0"), Value.text("1.00")),
+    (Value.float(0.0000001), Value.float(0.0000005)),
+    (Value.float(1.0), Value.float(1.0 + F64.epsilon())),
+    (Value.float(F64.max_value()), Value.float(F64.infinity())),
+    (Value.int(0), Value.float(F64.from_bits(1))),
+    (Value.int((1 << 53) + 1), Value.float(F64(1 << 53))),
+    (Value.int((1 << 53) + 1), Value.int(1 << 53)),
+    (Value.int(Int.max_value()), Value.float(F64(Int.max_value()))),
+    (Value.bool(false), Value.bool(true)),
+    (Value.bool(false), Value.int(0)),
+    (Value.bool(false), Value.absent),
+  )
+
+  expect not a.is_same_as(b) and not b.is_same_as(a)
+}
+
+test "a float is less than the very next one" {
+  bits = each(0.0, 0.0000001, 1.0, 1e300).bits()
+  expect Order.numbers.compare(:float(F64.from_bits(bits)), :float(F64.from_bits(bits + 1)))
+    == :less
+}

@@ -1,4 +1,4 @@
-import impact { Cause, Step }
+import impact { Cause, Change, Step, Value }
 import ./shop { change, outline, shop }
 
 test "a color needs a repaint, and a smaller disk a replacement" {
@@ -10,6 +10,17 @@ test "a color needs a repaint, and a smaller disk a replacement" {
 test "a batch that needs nothing has no steps" {
   expect shop().plan([]).steps == []
   expect shop().plan([change("web", "notes"), change("db", "memory", 8, 8)]).steps == []
+}
+
+test "the slightest change is planned" {
+  (before, after) = each(
+    (Value.text("Prod"), Value.text("prod")),
+    (Value.float(0.0000001), Value.float(0.0000005)),
+    (Value.float(0.0 / 0.0), Value.float(0.0 / 0.0)),
+  )
+
+  slight = Change { component: "web", path: "memory", before, after }
+  expect outline(shop().plan([slight])) == ["restart web"]
 }
 
 test "a stronger action takes over the causes of those that it covers" {
