@@ -1,6 +1,6 @@
 // What a rule can ask about a change's values, and whether a change meets it.
 
-import ./values { Comparison, Order, Value }
+import ./values { Comparison, Order, Value, are_same }
 
 // `unsure` means that the answer depends on two values that can't be compared.
 internal type Verdict = yes | no | unsure
@@ -28,6 +28,9 @@ pub type ValueTest =
   | above(Value)
 
 internal fn ValueTest.judge(self, value: Value, order: Order) -> Verdict {
+  claim (result is :yes) == @is_met(value, order, false)
+  claim (result is not :no) == @is_met(value, order, true)
+
   match self {
     :any => :yes
     :one_of(listed) => verdict_of(listed.any(each => each.is_same_as(value)))
@@ -41,6 +44,8 @@ internal fn ValueTest.judge(self, value: Value, order: Order) -> Verdict {
 
 // False if the test has a bound that the order can't compare with anything, even itself.
 internal fn ValueTest.suits(self, order: Order) -> Bool {
+  claim result == not @has_unordered_bound(order)
+
   match self {
     :any | :one_of(_) | :none_of(_) => true
     :below(bound) | :at_most(bound) | :at_least(bound) | :above(bound) =>
@@ -52,6 +57,9 @@ internal fn ValueTest.suits(self, order: Order) -> Bool {
 pub type Direction = any | up | down | added | removed
 
 internal fn Direction.judge(self, before: Value, after: Value, order: Order) -> Verdict {
+  claim (result is :yes) == @is_met(before, after, order, false)
+  claim (result is not :no) == @is_met(before, after, order, true)
+
   match self {
     :any => :yes
     :up => compares_as(after, before, order, [:greater])
@@ -65,4 +73,50 @@ fn compares_as(a: Value, b: Value, order: Order, wanted: [Comparison]) -> Verdic
   if a is :absent or b is :absent { return :no }
   comparison = order.compare(a, b) else return :unsure
   verdict_of(wanted.has(comparison))
+}
+
+// The claims above are written in terms of these definitions. In each, `if_unknown` is the answer
+// for two values that are present, but that the order can't compare.
+
+internal spec fn ValueTest.is_met(self, value: Value, order: Order, if_unknown: Bool) -> Bool {
+  match self {
+    :any => true
+    :one_of(listed) => any each in listed { are_same(each, value) }
+    :none_of(listed) => every each in listed { not are_same(each, value) }
+    :below(bound) =>
+      order.has_less(value, bound) or (if_unknown and is_unknown(order, value, bound))
+    :at_most(bound) => order.has_less(value, bound)
+      or order.has_equal(value, bound)
+      or (if_unknown and is_unknown(order, value, bound))
+    :at_least(bound) => order.has_greater(value, bound)
+      or order.has_equal(value, bound)
+      or (if_unknown and is_unknown(order, value, bound))
+    :above(bound) =>
+      order.has_greater(value, bound) or (if_unknown and is_unknown(order, value, bound))
+  }
+}
+
+internal spec fn Direction.is_met(
+  self,
+  before: Value,
+  after: Value,
+  order: Order,
+  if_unknown: Bool,
+) -> Bool {
+  match self {
+    :any => true
+    :up => order.has_greater(after, before) or (if_unknown and is_unknown(order, after, before))
+    :down => order.has_less(after, before) or (if_unknown and is_unknown(order, after, before))
+    :added => before is :absent and after is not :absent
+    :removed => before is not :absent and after is :absent
+  }
+}
+
+spec fn is_unknown(order: Order, a: Value, b: Value) -> Bool {
+  a is not :absent and b is not :absent and not order.has_place_for(a, b)
+}
+
+internal spec fn ValueTest.has_unordered_bound(self, order: Order) -> Bool {
+  self is :below(bound) | :at_most(bound) | :at_least(bound) | :above(bound)
+    and not order.has_place_for(bound, bound)
 }

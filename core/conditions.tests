@@ -12,6 +12,20 @@ expect verdicts(:at_most(:int(5))) == [:yes, :yes, :no, :no, :unsure]
 expect verdicts(:at_least(:int(5))) == [:no, :yes, :yes, :no, :unsure]
 expect verdicts(:above(:int(5))) == [:no, :no, :yes, :no, :unsure]
 
+test "a bound is compared by the order that it's given" {
+  sizes = Order.scale(["s", "m", "xl"])
+  samples: List<Value> = [:text("s"), :text("m"), :text("xl"), :absent, :int(5)]
+  (test, expected) = each(
+    (ValueTest.below(:text("m")), [Verdict.yes, :no, :no, :no, :unsure]),
+    (ValueTest.at_most(:text("m")), [Verdict.yes, :yes, :no, :no, :unsure]),
+    (ValueTest.at_least(:text("m")), [Verdict.no, :yes, :yes, :no, :unsure]),
+    (ValueTest.above(:text("m")), [Verdict.no, :no, :yes, :no, :unsure]),
+  )
+
+  expect test.suits(sizes) and not test.suits(:numbers)
+  expect samples.map(value => test.judge(value, sizes)) == expected
+}
+
 // The verdicts of any, up, down, added and removed.
 fn directions(before: Value, after: Value, order: Order = :numbers) -> List<Verdict> {
   Direction.all.map(direction => direction.judge(before, after, order))
