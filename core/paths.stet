@@ -1,11 +1,20 @@
 // Patterns over field paths, such as `disks.*.size` or `theme.**`.
 
+part paths_proofs
+
 import glob
 
 // A path is a list of names with dots between them.
-pub fn split_path(path: Str) -> List<Str> { path.split('.').list() }
+pub fn split_path(path: Str) -> List<Str> {
+  claim result == path.parts('.')
 
-pub type Pattern { parts: List<Part> }
+  path.split('.').list()
+}
+
+// `written` has the names that `parts` was parsed from.
+pub type Pattern { parts: List<Part>, pub readonly written: ProofOnly<[[u8]]> }
+  claim @parts.size == @written.size
+    and every at, part in @parts { part.is_parsed_from(@written[at]) }
 
 // `any_names` is `**`, which stands for any number of names, including none.
 type Part = exact(Text) | wildcard(Text) | any_names
@@ -14,21 +23,39 @@ const wildcard_characters = ascii_set(`*?\`)
 
 // Within one name, `*` matches any run of characters, `?` matches one, and a backslash makes the
 // next one literal.
-pub fn Pattern.new(pattern: Str) -> Pattern { Pattern { parts: split_path(pattern).map(part_of) } }
+pub fn Pattern.new(pattern: Str) -> Pattern {
+  claim result.written == pattern.parts('.')
+
+  Pattern { parts: split_path(pattern).map(part_of), written: proof_only(pattern.parts('.')) }
+}
 
 fn part_of(name: Str) -> Part {
+  claim result.is_parsed_from(name)
+
   if name == "**" { return :any_names }
   if name.find_in(wildcard_characters) is none { :exact(name) } else { :wildcard(name) }
 }
 
 // Whether the pattern matches the whole of a path, which `split_path` has split.
 pub fn Pattern.matches(self, names: [Str]) -> Bool {
+  claim result == names_match(@written, 0, names, 0)
+
   // After a mismatch, the latest `**` takes one more name. Earlier ones never have to, so the work
   // is at most the number of parts times the number of names.
   var part_at = 0, name_at = 0, retry: (Int, Int)? = none
   while name_at < names.size {
+    invariant 0 <= part_at <= @parts.size and 0 <= name_at <= names.size
+    invariant if retry is some((p, n)) {
+      follows_any_names(@written, p, part_at) and n >= 1 and n - 1 + part_at - p == name_at
+    }
+
+    invariant names_match(@written, 0, names, 0)
+      == (names_match(@written, part_at, names, name_at)
+        or (retry is some((p, n)) and names_match(@written, p - 1, names, n)))
+
     part = @parts.get(part_at)
     if part is some(:any_names) {
+      proof if retry is some((p, n)) { later_any_names_will_do(@written, names, p, n, part_at) }
       part_at += 1
       retry = (part_at, name_at + 1)
     } else if part is some(found) and found.matches(names[name_at]) {
@@ -42,6 +69,8 @@ pub fn Pattern.matches(self, names: [Str]) -> Bool {
     }
   }
 
+  proof if retry is some((p, n)) { too_few_names_left(@written, names, p, n, part_at) }
+  proof only_any_names_match_nothing(@written, names, part_at)
   @parts[part_at..].all(part => part is :any_names)
 }
 
@@ -50,5 +79,47 @@ fn Part.matches(self, name: Str) -> Bool {
     :exact(text) => text == name
     :wildcard(pattern) => glob.matches_wildcard(pattern, name)
     :any_names => true
+  }
+}
+
+// The claims above are written in terms of these definitions.
+
+pub spec fn path_matches(pattern: Str, path: Str) -> Bool {
+  names_match(pattern.parts('.'), 0, path.parts('.'), 0)
+}
+
+// Whether a pattern's names from `at` on match a path's from `name_at` on. It tries every number of
+// names for each `**`.
+spec fn names_match(pattern: [[u8]], at: Int, names: [[u8]], name_at: Int) -> Bool {
+  decreases pattern.size - at + names.size - name_at
+
+  if at < 0 or name_at < 0 or name_at > names.size { return false }
+  if at >= pattern.size { return name_at == names.size }
+  if pattern[at] == "**" {
+    return names_match(pattern, at + 1, names, name_at)
+      or (name_at < names.size and names_match(pattern, at, names, name_at + 1))
+  }
+
+  name_at < names.size
+    and name_matches(pattern[at], names[name_at])
+    and names_match(pattern, at + 1, names, name_at + 1)
+}
+
+spec fn name_matches(pattern: [u8], name: [u8]) -> Bool {
+  if not has_wildcard(pattern) { return pattern == name }
+
+  // Every real text meets these conditions, but a proof's lists have no limit.
+  max(pattern.size, name.size) <= Size.max_items()
+    and pattern.utf8() is some(text)
+    and glob.matches_wildcard(text, name)
+}
+
+spec fn has_wildcard(name: [u8]) -> Bool { name.has('*') or name.has('?') or name.has('\\') }
+
+spec fn Part.is_parsed_from(self, name: [u8]) -> Bool {
+  match self {
+    :exact(text) => text == name and not has_wildcard(name)
+    :wildcard(text) => text == name and has_wildcard(name) and name != "**"
+    :any_names => name == "**"
   }
 }

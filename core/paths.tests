@@ -13,6 +13,15 @@ test "* and ? stay within one name" {
   expect matches(`hosts.\*`, "hosts.*") and not matches(`hosts.\*`, "hosts.a")
 }
 
+test "empty names, escapes and other alphabets are matched like any other" {
+  expect matches("", "") and not matches("", each("a", "."))
+  expect matches("a.*", "a.") and not matches("a.*", "a")
+  expect matches("a..b", "a..b") and not matches("a..b", "a.b")
+  expect matches(`a\b`, "ab") and matches(`what\?`, "what?") and not matches(`what\?`, "whats")
+  expect matches("caf?", "café") and not matches("caf??", "café")
+  expect not matches("Log_*", "log_level") and not matches("a**", "a.b")
+}
+
 test "** stands for any number of names" {
   expect matches("theme.**", each("theme", "theme.color", "theme.dark.color"))
   expect not matches("theme.**", "themes.color")

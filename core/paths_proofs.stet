@@ -1,0 +1,70 @@
+// Why `Pattern.matches` only ever has to go back to the latest `**`.
+
+part of paths
+
+// There's a `**` just before `from`, and no other until `to`.
+spec fn follows_any_names(pattern: [[u8]], from: Int, to: Int) -> Bool {
+  1 <= from <= to <= pattern.size
+    and pattern[from - 1] == "**"
+    and every i in from..to { pattern[i] != "**" }
+}
+
+proof fn only_any_names_match_nothing(pattern: [[u8]], names: [[u8]], at: Int) {
+  require 0 <= at <= pattern.size
+  decreases pattern.size - at
+  claim names_match(pattern, at, names, names.size)
+    == every i in at..pattern.size { pattern[i] == "**" }
+
+  if at < pattern.size { only_any_names_match_nothing(pattern, names, at + 1) }
+}
+
+proof fn any_names_can_take_more(pattern: [[u8]], names: [[u8]], at: Int, from: Int, to: Int) {
+  require 0 <= at < pattern.size, pattern[at] == "**", 0 <= from <= to
+  decreases to - from
+  claim if names_match(pattern, at, names, to) { names_match(pattern, at, names, from) }
+
+  if from < to { any_names_can_take_more(pattern, names, at, from + 1, to) }
+}
+
+proof fn other_parts_take_one_name(
+  pattern: [[u8]],
+  names: [[u8]],
+  from: Int,
+  name_at: Int,
+  to: Int,
+) {
+  require 0 <= from <= to <= pattern.size, every i in from..to { pattern[i] != "**" }
+  decreases to - from
+  claim if names_match(pattern, from, names, name_at) {
+    names_match(pattern, to, names, name_at + to - from)
+  }
+
+  if from < to {
+    other_parts_take_one_name(pattern, names, from + 1, name_at + 1, to)
+  }
+}
+
+// Any match that gives more names to one `**` could give them to the next one instead.
+proof fn later_any_names_will_do(pattern: [[u8]], names: [[u8]], from: Int, name_at: Int, to: Int) {
+  require follows_any_names(pattern, from, to), to < pattern.size, pattern[to] == "**", name_at >= 1
+  decreases names.size - name_at
+  claim if names_match(pattern, from - 1, names, name_at) {
+    names_match(pattern, to, names, name_at - 1 + to - from)
+  }
+
+  other_parts_take_one_name(pattern, names, from, name_at, to)
+  any_names_can_take_more(pattern, names, to, name_at - 1 + to - from, name_at + to - from)
+  if name_at < names.size {
+    later_any_names_will_do(pattern, names, from, name_at + 1, to)
+  }
+}
+
+// Once the path has run out, giving more names to a `**` can't help.
+proof fn too_few_names_left(pattern: [[u8]], names: [[u8]], from: Int, name_at: Int, to: Int) {
+  require follows_any_names(pattern, from, to), name_at + to - from > names.size
+  decreases names.size - name_at
+  claim not names_match(pattern, from - 1, names, name_at)
+
+  other_parts_take_one_name(pattern, names, from, name_at, to)
+  if name_at < names.size { too_few_names_left(pattern, names, from, name_at + 1, to) }
+}
