@@ -4,8 +4,8 @@ import ./actions { Actions }
 import ./changes { Change }
 import ./conditions { Direction, ValueTest, Verdict, both }
 import ./errors { SetupError }
-import ./paths { Pattern, split_path }
-import ./values { Order }
+import ./paths { Pattern, path_matches, split_path }
+import ./values { Order, are_same }
 
 // A rule matches a change that meets all of its conditions. Every rule that matches applies.
 pub data Rule {
@@ -39,8 +39,25 @@ pub data Demand { action: Text, reason: Reason }
 
 // A rule with its patterns parsed.
 type Matcher { rule: Rule, path: Pattern, except: List<Pattern> }
+  claim @path.written == @rule.path.parts('.')
+  claim @except.size == @rule.except.size
+    and every at, pattern in @except { pattern.written == @rule.except[at].parts('.') }
+
+fn Matcher.new(rule: Rule) -> Matcher {
+  claim identical(result.rule, rule)
+
+  Matcher {
+    rule,
+    path: Pattern.new(rule.path),
+    except: rule.except.map(pattern => Pattern.new(pattern)),
+  }
+}
 
 fn Matcher.judge(self, change: Change, names: [Str], kind: Str) -> Verdict {
+  proved require names == change.path.parts('.')
+  claim (result is :yes) == @rule.matches(change, kind, false)
+  claim (result is not :no) == @rule.matches(change, kind, true)
+
   if @rule.kind is some(wanted) and wanted != kind { return :no }
   if not @path.matches(names) or @except.any(pattern => pattern.matches(names)) { return :no }
 
@@ -50,20 +67,28 @@ fn Matcher.judge(self, change: Change, names: [Str], kind: Str) -> Verdict {
 }
 
 fn Matcher.demands(self, verdict: Verdict) -> List<Demand> {
-  claim every demand in result { demand.reason is not :default }
-  claim identical(
-    result.map(demand => demand.action),
-    if verdict is :no { [] } else { @rule.needs },
-  )
+  claim every demand: Demand {
+    result.has(demand)
+      == (@rule.needs.has(demand.action) and match demand.reason {
+        :rule(name) => name == @rule.name and verdict is :yes
+        :possible_rule(name) => name == @rule.name and verdict is :unsure
+        :default => false
+      })
+  }
 
   if verdict is :no { return [] }
   reason: Reason = if verdict is :yes { :rule(@rule.name) } else { :possible_rule(@rule.name) }
   @rule.needs.map(action => Demand { action, reason })
 }
 
-pub type Rules { matchers: List<Matcher>, default: Text }
+pub type Rules { matchers: List<Matcher>, pub readonly default: Text }
 
 pub fn Rules.new(rules: [Rule], default: Str, actions: Actions) -> Rules {
+  claim succeeds == (actions.has(default) and every rule in rules { rule.is_usable(actions) })
+  claim if succeeds {
+    identical(result.declared(), rules) and result.default == default
+  }
+
   if not actions.has(default) { fail SetupError.unknown_action(default) }
   for rule in rules {
     for name in rule.needs {
@@ -75,31 +100,13 @@ pub fn Rules.new(rules: [Rule], default: Str, actions: Actions) -> Rules {
     }
   }
 
-  matchers = rules.map(rule => Matcher {
-    rule,
-    path: Pattern.new(rule.path),
-    except: rule.except.map(pattern => Pattern.new(pattern)),
-  })
-
-  Rules { matchers, default }
+  Rules { matchers: rules.map(rule => Matcher.new(rule)), default }
 }
 
 // Returns what a change to a component of this kind demands, in the order of the rules.
 pub fn Rules.demands(self, change: Change, kind: Str) -> List<Demand> {
-  spec is_changed = not change.before.is_same_as(change.after)
-  spec path = split_path(change.path)
-
-  // A change demands what each rule that matches it, or might, does. It demands the default exactly
-  // when no rule recognizes it, and it demands nothing else.
   claim every demand: Demand {
-    result.has(demand)
-      == (is_changed
-        and if demand.reason is :default {
-          demand.action == @default
-            and @matchers.all(matcher => matcher.judge(change, path, kind) is not :yes)
-        } else {
-          @matchers.any(matcher => matcher.demands(matcher.judge(change, path, kind)).has(demand))
-        })
+    result.has(demand) == is_demanded(@declared(), @default, change, kind, demand)
   }
 
   if change.before.is_same_as(change.after) { return [] }
@@ -107,10 +114,9 @@ pub fn Rules.demands(self, change: Change, kind: Str) -> List<Demand> {
   names = split_path(change.path)
   var demands = List<Demand>(), is_recognized = false
   for at, matcher in @matchers {
-    invariant is_recognized == @matchers[..at].any(done => done.judge(change, names, kind) is :yes)
+    invariant is_recognized == @matchers[..at].any(done => done.rule.matches(change, kind, false))
     invariant every demand: Demand {
-      demands.has(demand)
-        == @matchers[..at].any(done => done.demands(done.judge(change, names, kind)).has(demand))
+      demands.has(demand) == @matchers[..at].any(done => done.rule.demands(change, kind, demand))
     }
 
     verdict = matcher.judge(change, names, kind)
@@ -120,4 +126,50 @@ pub fn Rules.demands(self, change: Change, kind: Str) -> List<Demand> {
 
   if not is_recognized { demands.push(Demand { action: @default, reason: :default }) }
   Set.of(demands).keys()
+}
+
+// The claims above are written in terms of these definitions, which read only what was declared.
+
+pub spec fn Rules.declared(self) -> [Rule] { @matchers.map(matcher => matcher.rule) }
+
+// A change demands what each rule that matches it, or might, does. It demands the default exactly
+// when no rule recognizes it, and it demands nothing else.
+pub spec fn is_demanded(
+  rules: [Rule],
+  default: Str,
+  change: Change,
+  kind: Str,
+  demand: Demand,
+) -> Bool {
+  if are_same(change.before, change.after) { return false }
+  if demand.reason is :default {
+    demand.action == default and every rule in rules { not rule.matches(change, kind, false) }
+  } else {
+    any rule in rules { rule.demands(change, kind, demand) }
+  }
+}
+
+internal spec fn Rule.demands(self, change: Change, kind: Str, demand: Demand) -> Bool {
+  @needs.has(demand.action) and match demand.reason {
+    :rule(name) => name == @name and @matches(change, kind, false)
+    :possible_rule(name) =>
+      name == @name and @matches(change, kind, true) and not @matches(change, kind, false)
+    :default => false
+  }
+}
+
+// `if_unknown` is the answer to each condition whose values can't be compared.
+internal spec fn Rule.matches(self, change: Change, kind: Str, if_unknown: Bool) -> Bool {
+  (@kind is none or @kind == kind)
+    and path_matches(@path, change.path)
+    and (every pattern in @except { not path_matches(pattern, change.path) })
+    and @before.is_met(change.before, @order, if_unknown)
+    and @after.is_met(change.after, @order, if_unknown)
+    and @direction.is_met(change.before, change.after, @order, if_unknown)
+}
+
+internal spec fn Rule.is_usable(self, actions: Actions) -> Bool {
+  (every name in @needs { actions.has(name) })
+    and not @before.has_unordered_bound(@order)
+    and not @after.has_unordered_bound(@order)
 }

@@ -50,7 +50,8 @@ test "a rule can leave paths out, and keep to one kind of component" {
   rules = [Rule { ..any_disk(), except: ["*.label"], kind: "server" }]
   expect demands(rules, "disk.size", :int(1), :int(2), "server") == [by_rule("refresh", "disk")]
   expect demands(rules, "disk.label", :int(1), :int(2), "server") == [by_default()]
-  expect demands(rules, "disk.size", :int(1), :int(2), each("laptop", "")) == [by_default()]
+  expect demands(rules, "disk.size", :int(1), :int(2), each("laptop", "Server", ""))
+    == [by_default()]
 }
 
 test "a rule can ask about the old and the new value together" {
@@ -69,6 +70,35 @@ test "a rule's own order decides the direction" {
   rules = [Rule { ..shrinking(), order: :custom(by_length) }]
   expect demands(rules, "disk.size", :text("xxl"), :text("l")) == [by_rule("replace", "shrink")]
   expect demands(rules, "disk.size", :text("l"), :text("xxl")) == [by_default()]
+}
+
+test "a rule's own order decides its bounds, on the old value and on the new" {
+  order = each(Order.scale(["big", "large", "enormous"]), Order.custom(by_length))
+  growing = Rule {
+    ..any_disk(),
+    order,
+    before: :below(:text("large")),
+    after: :at_least(:text("large")),
+  }
+
+  expect demands([growing], "disk.size", :text("big"), :text(each("large", "enormous")))
+    == [by_rule("refresh", "disk")]
+  expect demands([growing], "disk.size", :text("large"), :text("enormous")) == [by_default()]
+
+  rules = [Rule { ..growing, before: :any }]
+  expect demands(rules, "disk.size", :text("large"), :text("big")) == [by_default()]
+}
+
+test "a bound that's a number is refused under a scale" {
+  scaled = Rule { ..any_disk(), order: :scale(["small", "large"]) }
+  expect rules_of([Rule { ..scaled, before: :above(:int(1)) }]) fails :unordered_bound("disk")
+  expect rules_of([Rule { ..scaled, after: :above(:int(1)) }]) fails :unordered_bound("disk")
+}
+
+test "a rule for the empty kind is only for components that have no kind" {
+  rules = [Rule { ..any_disk(), kind: "" }]
+  expect demands(rules, "disk.size", :int(1), :int(2), "") == [by_rule("refresh", "disk")]
+  expect demands(rules, "disk.size", :int(1), :int(2), "server") == [by_default()]
 }
 
 test "rules that can't work are refused" {

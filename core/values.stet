@@ -134,7 +134,7 @@ spec fn comes_earlier(names: [Text], a: Value, b: Value) -> Bool {
     and i < j
 }
 
-pub spec fn Order.has_less(self, a: Value, b: Value) -> Bool {
+internal spec fn Order.has_less(self, a: Value, b: Value) -> Bool {
   match self {
     :numbers => is_smaller_number(a, b)
     :scale(names) => comes_earlier(names, a, b)
@@ -142,7 +142,7 @@ pub spec fn Order.has_less(self, a: Value, b: Value) -> Bool {
   }
 }
 
-pub spec fn Order.has_equal(self, a: Value, b: Value) -> Bool {
+internal spec fn Order.has_equal(self, a: Value, b: Value) -> Bool {
   match self {
     :numbers => are_equal_numbers(a, b)
     :scale(names) => a is :text(x) and b is :text(y) and x == y and names.has(x)
@@ -150,7 +150,7 @@ pub spec fn Order.has_equal(self, a: Value, b: Value) -> Bool {
   }
 }
 
-pub spec fn Order.has_greater(self, a: Value, b: Value) -> Bool {
+internal spec fn Order.has_greater(self, a: Value, b: Value) -> Bool {
   match self {
     :numbers => is_smaller_number(b, a)
     :scale(names) => comes_earlier(names, b, a)
@@ -158,6 +158,6 @@ pub spec fn Order.has_greater(self, a: Value, b: Value) -> Bool {
   }
 }
 
-pub spec fn Order.has_place_for(self, a: Value, b: Value) -> Bool {
+internal spec fn Order.has_place_for(self, a: Value, b: Value) -> Bool {
   @has_less(a, b) or @has_equal(a, b) or @has_greater(a, b)
 }
