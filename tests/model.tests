@@ -1,6 +1,8 @@
 // Compares the package with a slow, plain model, which calls none of its code.
 
-import impact { Action, Cause, Change, Component, Plan, Planner, Reason, Rule, Value, ValueTest }
+import impact {
+  Action, Cause, Change, Component, Order, Plan, Planner, Reason, Rule, Value, ValueTest,
+}
 import ./worlds { World, random_world }
 
 // A component and an action.
@@ -38,29 +40,44 @@ fn number(value: Value) -> F64? {
 
 fn is_same(a: Value, b: Value) -> Bool { a == b or (number(a) is some(x) and number(b) == x) }
 
-// Whether `holds` is true of two values. If one is a text, `if_unknown` is the answer.
-fn compared(a: Value, b: Value, if_unknown: Bool, holds: fn(F64, F64) -> Bool) -> Bool {
-  if a is :absent or b is :absent { return false }
-  if number(a) is some(x) and number(b) is some(y) { holds(x, y) } else { if_unknown }
+// Where a value stands in an order. The only custom order in these worlds goes by a text's length.
+fn place(order: Order, value: Value) -> F64? {
+  match order {
+    :numbers => number(value)
+    :scale(names) => F64(try names.find_where(name => value == :text(name)))
+    :custom(_) => if value is :text(words) { F64(words.size) } else { none }
+  }
 }
 
-fn passes(test: ValueTest, value: Value, if_unknown: Bool) -> Bool {
+// Whether `holds` is true of two values. If one has no place, `if_unknown` is the answer.
+fn compared(
+  order: Order,
+  a: Value,
+  b: Value,
+  if_unknown: Bool,
+  holds: fn(F64, F64) -> Bool,
+) -> Bool {
+  if a is :absent or b is :absent { return false }
+  if place(order, a) is some(x) and place(order, b) is some(y) { holds(x, y) } else { if_unknown }
+}
+
+fn passes(test: ValueTest, order: Order, value: Value, if_unknown: Bool) -> Bool {
   match test {
     :any => true
     :one_of(listed) => listed.any(other => is_same(value, other))
     :none_of(listed) => listed.all(other => not is_same(value, other))
-    :below(bound) => compared(value, bound, if_unknown, (x, y) => x < y)
-    :at_most(bound) => compared(value, bound, if_unknown, (x, y) => x <= y)
-    :at_least(bound) => compared(value, bound, if_unknown, (x, y) => x >= y)
-    :above(bound) => compared(value, bound, if_unknown, (x, y) => x > y)
+    :below(bound) => compared(order, value, bound, if_unknown, (x, y) => x < y)
+    :at_most(bound) => compared(order, value, bound, if_unknown, (x, y) => x <= y)
+    :at_least(bound) => compared(order, value, bound, if_unknown, (x, y) => x >= y)
+    :above(bound) => compared(order, value, bound, if_unknown, (x, y) => x > y)
   }
 }
 
 fn rule_matches(world: World, rule: Rule, change: Change, if_unknown: Bool) -> Bool {
   goes_that_way = match rule.direction {
     :any => true
-    :up => compared(change.before, change.after, if_unknown, (x, y) => x < y)
-    :down => compared(change.before, change.after, if_unknown, (x, y) => x > y)
+    :up => compared(rule.order, change.before, change.after, if_unknown, (x, y) => x < y)
+    :down => compared(rule.order, change.before, change.after, if_unknown, (x, y) => x > y)
     :added => change.before is :absent
     :removed => change.after is :absent
   }
@@ -69,8 +86,8 @@ fn rule_matches(world: World, rule: Rule, change: Change, if_unknown: Bool) -> B
     and (rule.kind is none or rule.kind == component_named(world, change.component).kind)
     and path_matches(rule.path, change.path)
     and not rule.except.any(pattern => path_matches(pattern, change.path))
-    and passes(rule.before, change.before, if_unknown)
-    and passes(rule.after, change.after, if_unknown)
+    and passes(rule.before, rule.order, change.before, if_unknown)
+    and passes(rule.after, rule.order, change.after, if_unknown)
 }
 
 fn demands(world: World, change: Change) -> List<(Text, Reason)> {

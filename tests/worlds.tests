@@ -1,23 +1,38 @@
 // Makes small random systems, with few enough names that rules and actions often overlap.
 
-import impact { Action, Change, Component, Direction, Policy, Rule, Value, ValueTest }
+import impact {
+  Action, Change, Comparison, Component, Direction, Order, Policy, Rule, Value, ValueTest,
+}
 import random { Rng }
 
 pub data World { policy: Policy, components: List<Component>, batch: List<Change> }
 
-const kinds: List<Text> = ["server", "client"]
+const kinds: List<Text> = ["server", "Server", ""]
 const paths: List<Text> = ["a", "a.x", "a.y", "b.x"]
 const patterns: List<Text> = ["a", "a.x", "a.*", "a.**", "*.x", "**"]
-const values: List<Value> = [:absent, :int(1), :int(2), :float(2.0), :int(3), :text("auto")]
 
-const value_tests: List<ValueTest> = [
-  :one_of([:int(2), :absent]),
-  :none_of([:int(1), :text("auto")]),
-  :below(:int(2)),
-  :at_most(:int(2)),
-  :at_least(:int(2)),
-  :above(:int(2)),
+// Most are close to another, or the same as another in some order.
+const values: List<Value> = [
+  :absent,
+  :int(1),
+  :int(2),
+  :float(2.0),
+  :float(2.0000001),
+  :int(3),
+  :bool(true),
+  :text("auto"),
+  :text("Auto"),
+  :text("s"),
+  :text("mid"),
+  :text("large"),
 ]
+
+// Orders texts by their length, and can't tell about anything else.
+fn by_length(a: Value, b: Value) -> Comparison? {
+  :text(x) = a else return none
+  :text(y) = b else return none
+  if x.size < y.size { :less } else if x.size > y.size { :greater } else { :equal }
+}
 
 fn pick<T: Copy + Owned>(edit rng: Rng, items: [T]) -> T { items[rng.below(items.size)] }
 
@@ -38,7 +53,26 @@ fn random_actions(edit rng: Rng, names: [Text]) -> List<Action> {
   actions
 }
 
+// Returns an order, and a value near the middle of it.
+fn random_order(edit rng: Rng) -> (Order, Value) {
+  match rng.below(4) {
+    0 => (:scale(["s", "mid", "large"]), :text("mid"))
+    1 => (:custom(by_length), :text("auto"))
+    else => (:numbers, :int(2))
+  }
+}
+
 fn random_rule(edit rng: Rng, name: Str, actions: [Text]) -> Rule {
+  (order, bound) = random_order(edit rng)
+  value_tests: List<ValueTest> = [
+    :one_of([:int(2), :absent, :text("Auto")]),
+    :none_of([:int(1), :text("auto")]),
+    :below(bound),
+    :at_most(bound),
+    :at_least(bound),
+    :above(bound),
+  ]
+
   Rule {
     name,
     path: pick(edit rng, patterns),
@@ -48,6 +82,7 @@ fn random_rule(edit rng: Rng, name: Str, actions: [Text]) -> Rule {
     before: if rng.below(4) == 0 { pick(edit rng, value_tests) } else { :any },
     after: if rng.below(4) == 0 { pick(edit rng, value_tests) } else { :any },
     direction: if rng.below(2) == 0 { pick(edit rng, Direction.all) } else { :any },
+    order,
   }
 }
 
@@ -67,7 +102,8 @@ pub fn random_world(seed: Int) -> World {
     components.push(Component { name, kind: pick(edit rng, kinds), depends_on })
     for path in some_of(edit rng, paths, 3) {
       before = pick(edit rng, values)
-      batch.push(Change { component: name, path, before, after: pick(edit rng, values) })
+      after = if rng.below(8) == 0 { before } else { pick(edit rng, values) }
+      batch.push(Change { component: name, path, before, after })
     }
   }
 
