@@ -28,9 +28,23 @@ pub type Actions { entries: Map<Text, Entry> }
     }
   }
 
+  // It's at least as disruptive as each of those, and spreads all that they do.
+  claim every _, entry in @entries {
+    every name in entry.covered {
+      @entries.get(name) is some(weaker)
+        and weaker.disruption <= entry.disruption
+        and every other in weaker.spreads { entry.spreads.has(other) }
+    }
+  }
+
 pub fn Actions.new(declared: [Action]) -> Actions {
+  claim if succeeds { result.is_built_from(declared) }
+
   var positions = Map<Text, Int>()
   for position, action in declared {
+    invariant every name, at in positions { 0 <= at < position and declared[at].name == name }
+    invariant every at in 0..position { positions.get(declared[at].name) == at }
+
     if positions.has(action.name) { fail SetupError.duplicate_action(action.name) }
     positions[action.name] = position
   }
@@ -47,10 +61,18 @@ pub fn Actions.new(declared: [Action]) -> Actions {
 
   var actions = Actions { entries: Map() }
   for name in weakest_first {
+    invariant every done: Text {
+      if actions.has(done) {
+        positions.get(done) is some(at) and actions.describes(declared[at], at)
+      }
+    }
+
     position = positions.get(name) else fail SetupError.unknown_action(name)
     actions.add(declared[position], position)
   }
 
+  // `dependency_order` has no claims, so the proof needs this to know that it lost nothing.
+  if not declared.all(action => actions.has(action.name)) { panic("every action has been added") }
   actions
 }
 
@@ -58,12 +80,9 @@ pub fn Actions.new(declared: [Action]) -> Actions {
 fn Actions.add(edit self, action: Action, position: Int) {
   require not @has(action.name)
 
-  // It covers what it's declared to, directly or through others, and nothing more.
-  claim if succeeds {
-    every other: Text {
-      @covers(action.name, other)
-        == (other == action.name or action.covers.any(name => (old self).covers(name, other)))
-    }
+  claim if succeeds { @describes(action, position) }
+  claim every other: Text {
+    other == action.name or identical(@entries.get(other), (old @entries).get(other))
   }
 
   var covered = Set<Text>(), spreads = Set.of(action.spreads)
@@ -74,6 +93,18 @@ fn Actions.add(edit self, action: Action, position: Int) {
 
     invariant every other: Text {
       covered.has(other) == action.covers[..at].any(done => @covers(done, other))
+    }
+
+    invariant every done in action.covers[..at] { @has(done) }
+    invariant every found in covered {
+      @entries.get(found) is some(entry)
+        and entry.disruption <= action.disruption
+        and every other in entry.spreads { spreads.has(other) }
+    }
+
+    invariant every other: Text {
+      spreads.has(other)
+        == (action.spreads.has(other) or action.covers[..at].any(done => @passes_on(done, other)))
     }
 
     weaker = @entries.get(name) else fail SetupError.unknown_action(name)
@@ -104,7 +135,16 @@ pub fn Actions.covers(self, action: Str, other: Str) -> Bool {
 
 // What a component needs once this action is done to one that it depends on. An action spreads all
 // that the ones it covers do, or dropping a covered action would leave the dependents stale.
-pub fn Actions.spreads(self, name: Str) -> List<Text> { @strongest(@entry(name).spreads.keys()) }
+pub fn Actions.spreads(self, name: Str) -> List<Text> {
+  claim every spread in result { @passes_on(name, spread) }
+  claim every need: Text {
+    if @passes_on(name, need) {
+      any spread in result { @covers(spread, need) }
+    }
+  }
+
+  @strongest(@entry(name).spreads.keys())
+}
 
 // Each action, paired with each one that it spreads.
 pub fn Actions.spreading_pairs(self) -> List<(Text, Text)> {
@@ -148,4 +188,38 @@ pub spec fn Actions.none_covers_another(self, names: [Text]) -> Bool {
   every i in 0..names.size {
     every j in 0..names.size { i == j or not @covers(names[i], names[j]) }
   }
+}
+
+// Whether the action, or one that it covers, was declared to spread `other`.
+pub spec fn Actions.passes_on(self, action: Str, other: Str) -> Bool {
+  @entries.get(action) is some(entry) and entry.spreads.has(other)
+}
+
+// Where the action was declared.
+pub spec fn Actions.position(self, name: Str) -> Int { @entries.get(name)?.position else -1 }
+
+// The tables have the declared actions and no others.
+pub spec fn Actions.is_built_from(self, declared: [Action]) -> Bool {
+  (every position, action in declared { @describes(action, position) }) and every name: Text {
+    if @has(name) {
+      any action in declared { action.name == name }
+    }
+  }
+}
+
+// The action covers and spreads what it's declared to, directly or through those that it covers,
+// and nothing more. None of those covers it in turn, so only one set of tables fits a policy.
+spec fn Actions.describes(self, action: Action, position: Int) -> Bool {
+  @entries.get(action.name) is some(entry)
+    and entry.position == position
+    and entry.disruption == action.disruption
+    and (every weaker in action.covers { @has(weaker) and not @covers(weaker, action.name) })
+    and (every other: Text {
+      @covers(action.name, other)
+        == (other == action.name or any weaker in action.covers { @covers(weaker, other) })
+    })
+    and every other: Text {
+      @passes_on(action.name, other)
+        == (action.spreads.has(other) or any weaker in action.covers { @passes_on(weaker, other) })
+    }
 }

@@ -29,6 +29,20 @@ fn action(name: Str, covers: [Text], disruption: Int = 0) -> Action {
   Action { name, disruption, covers }
 }
 
+test "an action spreads the strongest of what it and all below it do" {
+  actions = Actions.new([
+    Action { ..action("top", ["middle"]), spreads: ["weak"] },
+    action("middle", ["bottom"]),
+    Action { ..action("bottom", []), spreads: ["other", "strong"] },
+    action("strong", ["weak"]),
+    action("weak", []),
+    action("other", []),
+  ])
+
+  expect actions.spreads(each("top", "middle", "bottom")) == ["strong", "other"]
+  expect actions.spreads("strong") == []
+}
+
 test "actions that contradict each other are refused" {
   expect Actions.new([action("a", []), action("a", [])]) fails :duplicate_action("a")
   expect Actions.new([action("a", ["b"])]) fails :unknown_action("b")
