@@ -22,8 +22,13 @@ pub type Components { pub readonly ordered: List<Component>, positions: Map<Text
   }
 
 pub fn Components.new(declared: [Component]) -> Components {
+  claim if succeeds { result.is_built_from(declared) }
+
   var positions = Map<Text, Int>()
   for position, component in declared {
+    invariant every name, at in positions { 0 <= at < position and declared[at].name == name }
+    invariant every at in 0..position { positions.get(declared[at].name) == at }
+
     if positions.has(component.name) { fail SetupError.duplicate_component(component.name) }
     positions[component.name] = position
   }
@@ -36,10 +41,21 @@ pub fn Components.new(declared: [Component]) -> Components {
 
   var components = Components { ordered: [], positions: Map() }
   for name in names_in_order {
+    invariant every done: Text {
+      if components.get(done) is not none {
+        positions.get(done) is some(at) and components.describes(declared[at])
+      }
+    }
+
     position = positions.get(name) else fail SetupError.unknown_component(name)
 
     // allow(slow-guard): it confirms the order, at one lookup for each dependency.
     components.add(declared[position])
+  }
+
+  // `dependency_order` has no claims, so the proof needs this to know that it lost nothing.
+  if declared.any(each => components.get(each.name) is none) {
+    panic("every component has been added")
   }
 
   components
@@ -49,6 +65,10 @@ pub fn Components.new(declared: [Component]) -> Components {
 fn Components.add(edit self, component: Component) {
   require not @positions.has(component.name)
   require component.depends_on.all(name => @positions.has(name))
+  claim @describes(component)
+  claim every other: Text {
+    other == component.name or identical(@get(other), (old self).get(other))
+  }
 
   depends_on = Set.of(component.depends_on).keys()
   @positions[component.name] = @ordered.size
@@ -64,4 +84,19 @@ pub spec fn Components.is_among_first(self, name: Str, count: Int) -> Bool {
 
 pub spec fn Components.depends_on(self, dependent: Str, dependency: Str) -> Bool {
   @get(dependent) is some(component) and component.depends_on.has(dependency)
+}
+
+// The tables have the declared components and no others.
+pub spec fn Components.is_built_from(self, declared: [Component]) -> Bool {
+  (every component in declared { @describes(component) }) and every name: Text {
+    if @get(name) is not none {
+      any component in declared { component.name == name }
+    }
+  }
+}
+
+spec fn Components.describes(self, component: Component) -> Bool {
+  @get(component.name) is some(found)
+    and found.kind == component.kind
+    and every name: Text { found.depends_on.has(name) == component.depends_on.has(name) }
 }
