@@ -5,6 +5,8 @@
 
 pub module
 
+part declarations
+
 import ./core/actions { Actions }
 import ./core/changes
 import ./core/components { Components }
@@ -15,9 +17,9 @@ import ./core/guarantees {
 }
 import ./core/peaks { Peaks }
 import ./core/plans
-import ./core/rules { Rules }
+import ./core/rules { Rules, is_demanded, rule_matches }
 import ./core/scheduling { causes_at, schedule }
-import ./core/values
+import ./core/values { are_same }
 
 // What you declare.
 pub type Action = actions.Action
@@ -55,8 +57,11 @@ pub data Policy {
 // A policy and a set of components that have been checked. It can plan any number of batches.
 pub type Planner { actions: Actions, rules: Rules, components: Components, peaks: Peaks }
   claim @peaks.is_complete(@actions, @components)
+  claim @actions.can_list_spreads()
 
 pub fn Planner.new(policy: Policy, declared: [Component]) -> Planner fails SetupError {
+  claim if succeeds { result.is_built_from(policy, declared) }
+
   known = Actions.new(policy.actions)
   matchers = Rules.new(policy.rules, policy.default, known)
   system = Components.new(declared)
@@ -150,24 +155,29 @@ fn Planner.peak(self, change: Change) -> Peak? {
 }
 
 fn Planner.demands(self, change: Change) -> List<rules.Demand> {
+  claim every demand: rules.Demand { result.has(demand) == @calls_for(change, demand) }
+
   component = @components.get(change.component) else panic("the batch has been checked")
   @rules.demands(change, component.kind)
 }
 
 fn Planner.causes_by_component(self, batch: [Change]) -> Map<Text, List<Cause>> {
-  claim every index, change in batch {
-    every demand in @demands(change) {
-      causes_at(result, change.component).has(cause_of(demand, index))
-    }
-  }
-
+  claim @has_causes_of(result, batch)
   claim every name: Text {
     every cause in causes_at(result, name) { @is_demanded_by(batch, name, cause) }
   }
 
   var needed = Map<Text, List<Cause>>()
   for index, change in batch {
-    for demand in @demands(change) {
+    invariant @has_causes_of(needed, batch[..index])
+
+    demands = @demands(change)
+    for at, demand in demands {
+      invariant @has_causes_of(needed, batch[..index])
+      invariant every done in demands[..at] {
+        causes_at(needed, change.component).has(cause_of(done, index))
+      }
+
       cause = Cause { needs: demand.action, origin: :change(index, demand.reason) }
       needed.get_or_insert(change.component, []).push(cause)
     }
@@ -178,6 +188,13 @@ fn Planner.causes_by_component(self, batch: [Change]) -> Map<Text, List<Cause>> 
 
 // The claims above are written in terms of these definitions.
 
+spec fn Planner.is_built_from(self, policy: Policy, declared: [Component]) -> Bool {
+  @actions.is_built_from(policy.actions)
+    and identical(@rules.declared(), policy.rules)
+    and @rules.default == policy.default
+    and @components.is_built_from(declared)
+}
+
 // Every change is to a declared component, and no two are to the same field.
 spec fn Planner.is_valid(self, batch: [Change]) -> Bool {
   every at, change in batch {
@@ -187,8 +204,25 @@ spec fn Planner.is_valid(self, batch: [Change]) -> Bool {
   }
 }
 
+// The rules make this demand of the change, given the kind of its component.
+spec fn Planner.calls_for(self, change: Change, demand: rules.Demand) -> Bool {
+  opaque
+  @components.get(change.component) is some(component)
+    and is_demanded(@rules.declared(), @rules.default, change, component.kind, demand)
+}
+
 spec fn cause_of(demand: rules.Demand, index: Size) -> Cause {
   Cause { needs: demand.action, origin: :change(index, demand.reason) }
+}
+
+spec fn Planner.has_causes_of(self, causes: Map<Text, List<Cause>>, batch: [Change]) -> Bool {
+  every index, change in batch {
+    every demand: rules.Demand {
+      if @calls_for(change, demand) {
+        causes_at(causes, change.component).has(cause_of(demand, index))
+      }
+    }
+  }
 }
 
 // The cause names a change to this component, which does demand what the cause needs.
@@ -196,7 +230,7 @@ spec fn Planner.is_demanded_by(self, batch: [Change], component: Str, cause: Cau
   cause.origin is :change(index, reason)
     and index < batch.size
     and batch[index].component == component
-    and @demands(batch[index]).has(rules.Demand { action: cause.needs, reason })
+    and @calls_for(batch[index], rules.Demand { action: cause.needs, reason })
 }
 
 spec fn Planner.has_only_real_causes(self, plan: Plan) -> Bool {
@@ -214,15 +248,19 @@ spec fn Planner.is_sound(self, plan: Plan) -> Bool {
     and has_dependencies_first(@components, plan.steps)
     and (every component in @components.ordered { is_kept_up(@actions, plan.steps, component) })
     and every index, change in plan.changes {
-      every demand in @demands(change) {
-        is_met(@actions, plan.steps, change.component, cause_of(demand, index))
+      every demand: rules.Demand {
+        if @calls_for(change, demand) {
+          is_met(@actions, plan.steps, change.component, cause_of(demand, index))
+        }
       }
     }
 }
 
 spec fn Planner.fits(self, change: Change, limit: Int) -> Bool {
-  every demand in @demands(change) {
-    @peaks.height(@actions, change.component, demand.action) <= limit
+  every demand: rules.Demand {
+    if @calls_for(change, demand) {
+      @peaks.height(@actions, change.component, demand.action) <= limit
+    }
   }
 }
 

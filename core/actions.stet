@@ -148,6 +148,7 @@ pub fn Actions.spreads(self, name: Str) -> List<Text> {
 
 // Each action, paired with each one that it spreads.
 pub fn Actions.spreading_pairs(self) -> List<(Text, Text)> {
+  claim @can_list_spreads()
   claim every action: Text {
     if @has(action) {
       every spread in @spreads(action) { result.has((action, spread)) }
@@ -193,6 +194,13 @@ pub spec fn Actions.none_covers_another(self, names: [Text]) -> Bool {
 // Whether the action, or one that it covers, was declared to spread `other`.
 pub spec fn Actions.passes_on(self, action: Str, other: Str) -> Bool {
   @entries.get(action) is some(entry) and entry.spreads.has(other)
+}
+
+// A proof can only use the claims of `spreads` where it's known not to panic.
+pub spec fn Actions.can_list_spreads(self) -> Bool {
+  every action: Text {
+    if @has(action) { @spreads(action) returns _ }
+  }
 }
 
 // Where the action was declared.

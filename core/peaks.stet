@@ -12,6 +12,7 @@ pub type Peaks { downstream: Map<Text, Map<Text, Peak>> }
 
 pub fn Peaks.new(actions: Actions, components: Components) -> Peaks {
   claim result.is_complete(actions, components)
+  claim actions.can_list_spreads()
 
   // Dependents come first, so a component's own peaks are final by the time that it's reached.
   spreading = actions.spreading_pairs()

@@ -55,8 +55,8 @@ fn Matcher.new(rule: Rule) -> Matcher {
 
 fn Matcher.judge(self, change: Change, names: [Str], kind: Str) -> Verdict {
   proved require names == change.path.parts('.')
-  claim (result is :yes) == @rule.matches(change, kind, false)
-  claim (result is not :no) == @rule.matches(change, kind, true)
+  claim (result is :yes) == rule_matches(@rule, change, kind, false)
+  claim (result is not :no) == rule_matches(@rule, change, kind, true)
 
   if @rule.kind is some(wanted) and wanted != kind { return :no }
   if not @path.matches(names) or @except.any(pattern => pattern.matches(names)) { return :no }
@@ -114,7 +114,8 @@ pub fn Rules.demands(self, change: Change, kind: Str) -> List<Demand> {
   names = split_path(change.path)
   var demands = List<Demand>(), is_recognized = false
   for at, matcher in @matchers {
-    invariant is_recognized == @matchers[..at].any(done => done.rule.matches(change, kind, false))
+    invariant is_recognized
+      == @matchers[..at].any(done => rule_matches(done.rule, change, kind, false))
     invariant every demand: Demand {
       demands.has(demand) == @matchers[..at].any(done => done.rule.demands(change, kind, demand))
     }
@@ -143,32 +144,33 @@ pub spec fn is_demanded(
 ) -> Bool {
   if are_same(change.before, change.after) { return false }
   if demand.reason is :default {
-    demand.action == default and every rule in rules { not rule.matches(change, kind, false) }
+    demand.action == default and every rule in rules { not rule_matches(rule, change, kind, false) }
   } else {
     any rule in rules { rule.demands(change, kind, demand) }
   }
 }
 
-internal spec fn Rule.demands(self, change: Change, kind: Str, demand: Demand) -> Bool {
+spec fn Rule.demands(self, change: Change, kind: Str, demand: Demand) -> Bool {
   @needs.has(demand.action) and match demand.reason {
-    :rule(name) => name == @name and @matches(change, kind, false)
-    :possible_rule(name) =>
-      name == @name and @matches(change, kind, true) and not @matches(change, kind, false)
+    :rule(name) => name == @name and rule_matches(self, change, kind, false)
+    :possible_rule(name) => name == @name
+      and rule_matches(self, change, kind, true)
+      and not rule_matches(self, change, kind, false)
     :default => false
   }
 }
 
 // `if_unknown` is the answer to each condition whose values can't be compared.
-internal spec fn Rule.matches(self, change: Change, kind: Str, if_unknown: Bool) -> Bool {
-  (@kind is none or @kind == kind)
-    and path_matches(@path, change.path)
-    and (every pattern in @except { not path_matches(pattern, change.path) })
-    and @before.is_met(change.before, @order, if_unknown)
-    and @after.is_met(change.after, @order, if_unknown)
-    and @direction.is_met(change.before, change.after, @order, if_unknown)
+pub spec fn rule_matches(rule: Rule, change: Change, kind: Str, if_unknown: Bool) -> Bool {
+  (rule.kind is none or rule.kind == kind)
+    and path_matches(rule.path, change.path)
+    and (every pattern in rule.except { not path_matches(pattern, change.path) })
+    and rule.before.is_met(change.before, rule.order, if_unknown)
+    and rule.after.is_met(change.after, rule.order, if_unknown)
+    and rule.direction.is_met(change.before, change.after, rule.order, if_unknown)
 }
 
-internal spec fn Rule.is_usable(self, actions: Actions) -> Bool {
+spec fn Rule.is_usable(self, actions: Actions) -> Bool {
   (every name in @needs { actions.has(name) })
     and not @before.has_unordered_bound(@order)
     and not @after.has_unordered_bound(@order)
