@@ -24,7 +24,7 @@ pub proof fn changes_are_covered(
   claim every rule in policy.rules {
     every need in rule.needs {
       if rule_matches(rule, change, component.kind, true) {
-        does(planner.actions, plan, component.name, need)
+        does(planner.actions, plan.steps, component.name, need)
       }
     }
   } by {
@@ -38,7 +38,7 @@ pub proof fn changes_are_covered(
   }
 
   claim if every rule in policy.rules { not rule_matches(rule, change, component.kind, false) } {
-    does(planner.actions, plan, component.name, policy.default)
+    does(planner.actions, plan.steps, component.name, policy.default)
   } by {
     prove planner.calls_for(change, rules.Demand { action: policy.default, reason: :default })
   }
@@ -62,21 +62,17 @@ pub proof fn dependents_are_kept_up(
   claim every action in policy.actions {
     every need in action.spreads {
       if planner.actions.covers(plan.steps[at].action, action.name) {
-        does(planner.actions, plan, component.name, need)
+        does(planner.actions, plan.steps, component.name, need)
       }
     }
   } by {
     prove planner.actions.passes_on(action.name, need)
-    prove planner.actions.passes_on(plan.steps[at].action, need)
-    prove any spread in planner.actions.spreads(plan.steps[at].action) {
-      planner.actions.covers(spread, need)
-    }
-  }
-}
-
-// Some step on the component is at least as strong as `need`.
-spec fn does(actions: Actions, plan: Plan, component: Str, need: Str) -> Bool {
-  any step in plan.steps {
-    step.component == component and actions.covers(step.action, need)
+    passed_on_is_done(
+      planner.actions,
+      plan.steps,
+      planner.components.ordered[planner.components.position(component.name)],
+      at,
+      need,
+    )
   }
 }

@@ -13,7 +13,8 @@ import ./core/components { Components }
 import ./core/conditions
 import ./core/errors
 import ./core/guarantees {
-  has_dependencies_first, has_no_covered_step, is_called_for, is_kept_up, is_met, is_spread_by,
+  does, has_dependencies_first, has_no_covered_step, is_called_for, is_in_order, is_kept_up, is_met,
+  is_spread_by, passed_on_is_done,
 }
 import ./core/peaks { Peaks }
 import ./core/plans
@@ -246,6 +247,7 @@ spec fn Planner.is_sound(self, plan: Plan) -> Bool {
   has_no_covered_step(@actions, plan.steps)
     and @has_only_real_causes(plan)
     and has_dependencies_first(@components, plan.steps)
+    and is_in_order(@actions, @components, plan.steps)
     and (every component in @components.ordered { is_kept_up(@actions, plan.steps, component) })
     and every index, change in plan.changes {
       every demand: rules.Demand {

@@ -166,6 +166,9 @@ pub fn Actions.strongest(self, needs: [Text]) -> List<Text> {
 
   claim every action in result { needs.has(action) }
   claim @none_covers_another(result)
+  claim every j in 0..result.size {
+    every i in 0..j { @position(result[i]) <= @position(result[j]) }
+  }
 
   var kept = List<Text>()
   for at, need in needs {

@@ -86,6 +86,18 @@ pub spec fn Components.depends_on(self, dependent: Str, dependency: Str) -> Bool
   @get(dependent) is some(component) and component.depends_on.has(dependency)
 }
 
+// Where a component comes in `ordered`.
+pub spec fn Components.position(self, name: Str) -> Int { @positions.get(name) else -1 }
+
+// Whether one component depends on another, directly or through any number of others.
+pub spec fn Components.relies_on(self, dependent: Str, dependency: Str) -> Bool {
+  decreases @position(dependent) + 1
+  claim if result { @position(dependency) < @position(dependent) }
+
+  @get(dependent) is some(component)
+    and any name in component.depends_on { name == dependency or @relies_on(name, dependency) }
+}
+
 // The tables have the declared components and no others.
 pub spec fn Components.is_built_from(self, declared: [Component]) -> Bool {
   (every component in declared { @describes(component) }) and every name: Text {

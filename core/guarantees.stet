@@ -35,11 +35,25 @@ pub spec fn is_kept_up(actions: Actions, steps: [Step], component: Component) ->
   }
 }
 
-// A component's steps come after all those of the components that it depends on.
+// A component's steps come after all those of the components that it depends on, even
+// through components that have no step.
 pub spec fn has_dependencies_first(components: Components, steps: [Step]) -> Bool {
   every i in 0..steps.size {
     every j in 0..steps.size {
-      if components.depends_on(steps[j].component, steps[i].component) { i < j }
+      if components.relies_on(steps[j].component, steps[i].component) { i < j }
+    }
+  }
+}
+
+// The steps go by component, and on each one in the order in which the actions were declared.
+pub spec fn is_in_order(actions: Actions, components: Components, steps: [Step]) -> Bool {
+  every j in 0..steps.size {
+    every i in 0..j {
+      if steps[i].component == steps[j].component {
+        actions.position(steps[i].action) <= actions.position(steps[j].action)
+      } else {
+        components.position(steps[i].component) < components.position(steps[j].component)
+      }
     }
   }
 }
@@ -64,4 +78,30 @@ pub spec fn is_spread_by(
     and index < steps.size
     and components.depends_on(component, steps[index].component)
     and actions.spreads(steps[index].action).has(cause.needs)
+}
+
+// Some step on the component is at least as strong as `need`.
+pub spec fn does(actions: Actions, steps: [Step], component: Str, need: Str) -> Bool {
+  any step in steps {
+    step.component == component and actions.covers(step.action, need)
+  }
+}
+
+// A step only spreads the strongest of what it passes on, but the rest is covered by those.
+pub proof fn passed_on_is_done(
+  actions: Actions,
+  steps: [Step],
+  dependent: Component,
+  at: Int,
+  need: Str,
+) {
+  require actions.can_list_spreads(), is_kept_up(actions, steps, dependent)
+  require 0 <= at < steps.size, dependent.depends_on.has(steps[at].component)
+  require actions.passes_on(steps[at].action, need)
+  claim does(actions, steps, dependent.name, need)
+
+  if actions.spreads(steps[at].action).first_where(each => actions.covers(each, need))
+      is some(spread) {
+    prove is_met(actions, steps, dependent.name, Cause { needs: spread, origin: :step(at) })
+  }
 }

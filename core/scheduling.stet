@@ -3,7 +3,8 @@
 import ./actions { Actions }
 import ./components { Component, Components }
 import ./guarantees {
-  has_dependencies_first, has_no_covered_step, is_called_for, is_kept_up, is_met, is_spread_by,
+  has_dependencies_first, has_no_covered_step, is_called_for, is_in_order, is_kept_up, is_met,
+  is_spread_by,
 }
 import ./plans { Cause, Step }
 
@@ -22,6 +23,7 @@ pub fn schedule(
 
   claim every component in components.ordered { is_kept_up(actions, result, component) }
   claim has_dependencies_first(components, result)
+  claim is_in_order(actions, components, result)
   claim every step in result { is_called_for(actions, step) }
   claim every step in result {
     every cause in step.causes {
@@ -39,7 +41,7 @@ pub fn schedule(
       every cause in causes_at(needed, done.name) { is_met(actions, steps, done.name, cause) }
     }
 
-    invariant has_dependencies_first(components, steps)
+    invariant is_in_order(actions, components, steps)
     invariant every done in components.ordered[..at] { is_kept_up(actions, steps, done) }
     invariant every index, step in steps {
       every needs in actions.spreads(step.action) {
@@ -102,6 +104,11 @@ fn steps_for(actions: Actions, component: Str, causes: [Cause]) -> List<Step> {
 
   claim has_no_covered_step(actions, result)
   claim every cause in causes { is_met(actions, result, component, cause) }
+  claim every j in 0..result.size {
+    every i in 0..j {
+      actions.position(result[i].action) <= actions.position(result[j].action)
+    }
+  }
 
   actions.strongest(causes.map(cause => cause.needs)).map(action => Step {
     component,

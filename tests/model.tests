@@ -20,6 +20,12 @@ fn covers(world: World, strong: Str, weak: Str) -> Bool {
   strong == weak or action_named(world, strong).covers.any(next => covers(world, next, weak))
 }
 
+// Directly or through others.
+fn relies_on(world: World, dependent: Str, dependency: Str) -> Bool {
+  component_named(world, dependent).depends_on
+    .any(next => next == dependency or relies_on(world, next, dependency))
+}
+
 fn path_matches(pattern: Str, path: Str) -> Bool {
   match pattern {
     "**" => true
@@ -173,7 +179,7 @@ fn check_plan(world: World, plan: Plan) {
     expect step.causes.size == covered.size and Set.of(step.causes) == Set.of(covered)
 
     for later in plan.steps[at + 1..] {
-      expect not component_named(world, step.component).depends_on.has(later.component)
+      expect not relies_on(world, step.component, later.component)
       if later.component == step.component {
         expect (declared.find(step.action) else -1) < (declared.find(later.action) else -1)
       }

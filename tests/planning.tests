@@ -52,6 +52,12 @@ test "steps go by dependency and then by declared action, whatever the batch's o
   expect outline(shop().plan(batch.reversed())) == ["migrate db", "repaint db", "repaint web"]
 }
 
+test "a component comes after one that it depends on through a component with no step" {
+  batch = [change("web", "theme.color"), change("db", "schema")]
+  expect outline(shop().plan(batch)) == ["migrate db", "repaint web"]
+  expect outline(shop().plan_within(batch, 2).now) == ["migrate db", "repaint web"]
+}
+
 test "a rule for one kind of component leaves the others to the default" {
   expect outline(shop().plan([change("web", "schema")])) == ["replace web"]
 }
