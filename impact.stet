@@ -16,7 +16,7 @@ import ./core/guarantees {
   does, has_dependencies_first, has_no_covered_step, is_called_for, is_in_order, is_kept_up, is_met,
   is_spread_by, passed_on_is_done,
 }
-import ./core/peaks { Peaks }
+import ./core/peaks { Peaks, leads_to }
 import ./core/plans
 import ./core/rules { Rules, is_demanded, rule_matches }
 import ./core/scheduling { causes_at, schedule }
@@ -58,6 +58,7 @@ pub data Policy {
 // A policy and a set of components that have been checked. It can plan any number of batches.
 pub type Planner { actions: Actions, rules: Rules, components: Components, peaks: Peaks }
   claim @peaks.is_complete(@actions, @components)
+  claim @peaks.are_real(@actions, @components)
   claim @actions.can_list_spreads()
 
 pub fn Planner.new(policy: Policy, declared: [Component]) -> Planner fails SetupError {
@@ -99,6 +100,10 @@ pub fn Planner.plan_within(self, batch: [Change], limit: Int) -> Split fails Bat
     )
   }
 
+  claim if succeeds {
+    every each in result.deferred { @is_held_back(each, limit) }
+  }
+
   @check(batch)
 
   var fitting = List<Change>(), deferred = List<Deferred>()
@@ -109,6 +114,8 @@ pub fn Planner.plan_within(self, batch: [Change], limit: Int) -> Split fails Bat
       deferred.map(each => each.change),
       batch[..at].filter(done => not @fits(done, limit)),
     )
+
+    invariant every each in deferred { @is_held_back(each, limit) }
 
     if @peak(change) is some(peak) and peak.disruption > limit {
       deferred.push(Deferred { change, peak })
@@ -150,6 +157,8 @@ fn Planner.peak(self, change: Change) -> Peak? {
   claim every limit: Int {
     @fits(change, limit) == not (result is some(peak) and peak.disruption > limit)
   }
+
+  claim if result is some(peak) { @brings_about(change, peak) }
 
   each = @demands(change).map(demand => @peaks.of(@actions, change.component, demand.action))
   each.max_by(peak => peak.disruption)
@@ -264,6 +273,21 @@ spec fn Planner.fits(self, change: Change, limit: Int) -> Bool {
       @peaks.height(@actions, change.component, demand.action) <= limit
     }
   }
+}
+
+// Something that the change demands is the peak, or spreads until it gets there.
+spec fn Planner.brings_about(self, change: Change, peak: Peak) -> Bool {
+  any demand: rules.Demand {
+    @calls_for(change, demand)
+      and leads_to(@actions, @components, change.component, demand.action, peak)
+  }
+}
+
+// The peak is over the limit, comes of the change, and is the worst that does.
+spec fn Planner.is_held_back(self, deferred: Deferred, limit: Int) -> Bool {
+  deferred.peak.disruption > limit
+    and @brings_about(deferred.change, deferred.peak)
+    and @fits(deferred.change, deferred.peak.disruption)
 }
 
 // A step is called for by a change that fits, or by an earlier step whose peak is no lower.

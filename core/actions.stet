@@ -149,6 +149,7 @@ pub fn Actions.spreads(self, name: Str) -> List<Text> {
 // Each action, paired with each one that it spreads.
 pub fn Actions.spreading_pairs(self) -> List<(Text, Text)> {
   claim @can_list_spreads()
+  claim every pair in result { @passes_on(pair.0, pair.1) }
   claim every action: Text {
     if @has(action) {
       every spread in @spreads(action) { result.has((action, spread)) }

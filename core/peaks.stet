@@ -12,18 +12,21 @@ pub type Peaks { downstream: Map<Text, Map<Text, Peak>> }
 
 pub fn Peaks.new(actions: Actions, components: Components) -> Peaks {
   claim result.is_complete(actions, components)
+  claim result.are_real(actions, components)
   claim actions.can_list_spreads()
 
   // Dependents come first, so a component's own peaks are final by the time that it's reached.
   spreading = actions.spreading_pairs()
   var peaks = Peaks { downstream: Map() }
   for at, component in reverse components.ordered {
+    invariant peaks.are_real(actions, components)
     invariant peaks.has_own_disruption(actions)
     invariant every done in components.ordered[at..] {
       every pair in spreading { peaks.is_passed_up(actions, done, pair.0, pair.1) }
     }
 
     for count, (action, spread) in spreading {
+      invariant peaks.are_real(actions, components)
       invariant peaks.has_own_disruption(actions)
       invariant every done in components.ordered[at + 1..] {
         every pair in spreading { peaks.is_passed_up(actions, done, pair.0, pair.1) }
@@ -33,7 +36,7 @@ pub fn Peaks.new(actions: Actions, components: Components) -> Peaks {
         peaks.is_passed_up(actions, component, pair.0, pair.1)
       }
 
-      peaks.pass_up(actions, component, action, spread)
+      peaks.pass_up(actions, proof_only(components), component, action, spread)
     }
   }
 
@@ -41,14 +44,27 @@ pub fn Peaks.new(actions: Actions, components: Components) -> Peaks {
 }
 
 // Records that doing `action` to any of a component's dependencies makes it need `spread`.
-fn Peaks.pass_up(edit self, actions: Actions, dependent: Component, action: Str, spread: Str) {
+fn Peaks.pass_up(
+  edit self,
+  actions: Actions,
+  components: ProofOnly<Components>,
+  dependent: Component,
+  action: Str,
+  spread: Str,
+) {
   proved require not dependent.depends_on.has(dependent.name)
+  proved require components.ordered.has(dependent), actions.passes_on(action, spread)
+  proved require @are_real(actions, components)
+  claim @are_real(actions, components)
   claim @is_passed_up(actions, dependent, action, spread)
   claim @only_rose_at(actions, old self, dependent.depends_on)
 
   peak = @of(actions, dependent.name, spread)
+  prove leads_to(actions, components, dependent.name, spread, peak)
+  prove every name in dependent.depends_on { leads_to(actions, components, name, action, peak) }
   for at, dependency in dependent.depends_on {
     invariant @only_rose_at(actions, old self, dependent.depends_on)
+    invariant @are_real(actions, components)
     invariant every done in dependent.depends_on[..at] {
       @height(actions, done, action) >= peak.disruption
     }
@@ -117,4 +133,41 @@ spec fn Peaks.only_rose_at(self, actions: Actions, before: Peaks, names: [Text])
           or @height(actions, component, action) == before.height(actions, component, action))
     }
   }
+}
+
+spec fn Peaks.stored(self, component: Str, action: Str) -> Peak? {
+  (try @downstream.get(component)).get(action)
+}
+
+// No peak is made up.
+pub spec fn Peaks.are_real(self, actions: Actions, components: Components) -> Bool {
+  every component: Text {
+    every action: Text {
+      if @stored(component, action) is some(peak) {
+        leads_to(actions, components, component, action, peak)
+      }
+    }
+  }
+}
+
+// The peak is this action on this component, or is reached from it by spreading to dependents.
+pub spec fn leads_to(
+  actions: Actions,
+  components: Components,
+  component: Str,
+  action: Str,
+  peak: Peak,
+) -> Bool {
+  decreases components.ordered.size - components.position(component)
+
+  (peak.component == component
+      and peak.action == action
+      and actions.has(action)
+      and peak.disruption == actions.disruption(action))
+    or any dependent in components.ordered {
+      dependent.depends_on.has(component) and any spread: Text {
+        actions.passes_on(action, spread)
+          and leads_to(actions, components, dependent.name, spread, peak)
+      }
+    }
 }
