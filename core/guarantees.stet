@@ -4,12 +4,12 @@ import ./actions { Actions }
 import ./components { Component, Components }
 import ./plans { Cause, Step }
 
-// Some step on the component is strong enough for this cause, and lists it.
+// Some step on the component is strong enough for this cause, and every one that is lists it.
 pub spec fn is_met(actions: Actions, steps: [Step], component: Str, cause: Cause) -> Bool {
-  any step in steps {
-    step.component == component
-      and actions.covers(step.action, cause.needs)
-      and step.causes.has(cause)
+  does(actions, steps, component, cause.needs) and every step in steps {
+    if step.component == component and actions.covers(step.action, cause.needs) {
+      step.causes.has(cause)
+    }
   }
 }
 
@@ -59,10 +59,12 @@ pub spec fn is_in_order(actions: Actions, components: Components, steps: [Step])
 }
 
 // The step's action is exactly what one of its causes needs, so it's no stronger than it has to be.
+// It's strong enough for the others.
 pub spec fn is_called_for(actions: Actions, step: Step) -> Bool {
   actions.has(step.action)
     and step.disruption == actions.disruption(step.action)
-    and any cause in step.causes { cause.needs == step.action }
+    and (any cause in step.causes { cause.needs == step.action })
+    and every cause in step.causes { actions.covers(step.action, cause.needs) }
 }
 
 // The cause names one of these steps, which is on a dependency and does spread what the cause

@@ -64,6 +64,15 @@ pub fn schedule(
       passed_on[component.name] = spread_by(actions, added, steps.size)
     }
 
+    // These two keep the proof quick.
+    prove every done in components.ordered[..at] { is_kept_up(actions, steps + added, done) } by {
+      stays_kept_up(actions, steps, added, done)
+    }
+
+    prove is_kept_up(actions, steps + added, component) by {
+      becomes_kept_up(actions, steps, added, component, causes)
+    }
+
     steps.append(added)
   }
 
@@ -141,4 +150,35 @@ fn spread_by(actions: Actions, steps: [Step], start: Size) -> List<Cause> {
   }
 
   causes
+}
+
+proof fn stays_kept_up(actions: Actions, steps: [Step], added: [Step], done: Component) {
+  require is_kept_up(actions, steps, done), steps.size + added.size <= Size.largest()
+  require every step in added {
+    step.component != done.name and not done.depends_on.has(step.component)
+  }
+
+  claim is_kept_up(actions, steps + added, done)
+}
+
+proof fn becomes_kept_up(
+  actions: Actions,
+  steps: [Step],
+  added: [Step],
+  next: Component,
+  causes: [Cause],
+) {
+  require steps.size + added.size <= Size.largest()
+  require every step in steps { step.component != next.name }
+  require every step in added { not next.depends_on.has(step.component) }
+  require every index, step in steps {
+    if next.depends_on.has(step.component) {
+      every needs in actions.spreads(step.action) {
+        causes.has(Cause { needs, origin: :step(index) })
+      }
+    }
+  }
+
+  require every cause in causes { is_met(actions, added, next.name, cause) }
+  claim is_kept_up(actions, steps + added, next)
 }

@@ -1,4 +1,4 @@
-import impact { Action, Cause, Component, Planner, Policy }
+import impact { Action, Cause, Component, Planner, Policy, Rule }
 import ./shop { change, outline, shop }
 
 test "an action spreads to direct dependents, and no further unless theirs spreads too" {
@@ -23,6 +23,21 @@ test "what spreads to a component is merged with what it needs itself" {
     Cause { needs: "restart", origin: :change(0, :rule("memory")) },
     Cause { needs: "reconnect", origin: :step(0) },
   ]
+}
+
+test "a cause is listed by every step that covers it, and by no other" {
+  actions = [
+    Action { name: "flush", disruption: 1 },
+    Action { name: "restart", disruption: 2, covers: ["flush"] },
+    Action { name: "reindex", disruption: 2, covers: ["flush"] },
+    Action { name: "repaint", disruption: 1 },
+  ]
+
+  rules = actions.map(each => Rule { name: each.name, path: each.name, needs: [each.name] })
+  planner = Planner.new(Policy { actions, rules, default: "restart" }, [Component { name: "db" }])
+  plan = planner.plan(actions.map(each => change("db", each.name)))
+  expect plan.steps.map(step => step.causes.map(cause => cause.needs).join(" "))
+    == ["flush restart", "flush reindex", "repaint"]
 }
 
 test "a step is traced back to the changes behind it" {
