@@ -166,6 +166,13 @@ fn expected_causes(world: World, plan: Plan, component: Str) -> List<Cause> {
   causes
 }
 
+fn is_behind(plan: Plan, change_index: Int, step_index: Int) -> Bool {
+  plan.steps[step_index].causes.any(cause => match cause.origin {
+    :change(index, _) => index == change_index
+    :step(earlier) => is_behind(plan, change_index, earlier)
+  })
+}
+
 fn check_plan(world: World, plan: Plan) {
   jobs = plan.steps.map(step => (step.component, step.action))
   expect jobs.sorted() == strongest(world, all_jobs(world, plan.changes)).sorted()
@@ -184,6 +191,9 @@ fn check_plan(world: World, plan: Plan) {
         expect (declared.find(step.action) else -1) < (declared.find(later.action) else -1)
       }
     }
+
+    indexes = List.filled_by(plan.changes.size, index => Int(index))
+    expect plan.changes_behind(at) == indexes.filter(index => is_behind(plan, index, at))
 
     // The changes behind a step are enough to bring it about.
     behind = plan.changes_behind(at).map(index => plan.changes[index])

@@ -1,4 +1,4 @@
-import impact { Change, SetupError }
+import impact { BatchError, Change, SetupError, Value }
 import ./shop { change, shop }
 
 test "a plan prints each step with its causes" {
@@ -37,4 +37,16 @@ test "a setup error says what to mend" {
     == "reload covers restart, so its disruption can't be lower"
   expect "{SetupError.dependency_cycle(["api", "db"])}"
     == "these components depend on each other in a cycle: api, db"
+  expect "{SetupError.duplicate_action("reboot")}" == "the action reboot is declared twice"
+  expect "{SetupError.cover_cycle(["a", "b"])}" == "these actions cover each other in a cycle: a, b"
+  expect "{SetupError.unordered_bound("disk")}"
+    == "the rule disk has a bound that its order can't compare"
+  expect "{SetupError.duplicate_component("db")}" == "the component db is declared twice"
+  expect "{SetupError.unknown_component("db")}" == "no component is named db"
+  expect "{BatchError.unknown_component("db")}" == "no component is named db"
+}
+
+test "a slight change doesn't print as no change" {
+  expect "{Value.float(0.0000001)}" != "{Value.float(0.0000005)}"
+  expect "{Value.text("Prod")} {Value.text("1")} {Value.bool(true)}" == `"Prod" "1" true`
 }
