@@ -102,6 +102,7 @@ pub proof fn passed_on_is_done(
   require actions.passes_on(steps[at].action, need)
   claim does(actions, steps, dependent.name, need)
 
+  // This is the spread action that covers the need.
   if actions.spreads(steps[at].action).first_where(each => actions.covers(each, need))
       is some(spread) {
     prove is_met(actions, steps, dependent.name, Cause { needs: spread, origin: :step(at) })

@@ -53,6 +53,8 @@ proof fn later_any_names_will_do(pattern: [[u8]], names: [[u8]], from: Int, name
   }
 
   other_parts_take_one_name(pattern, names, from, name_at, to)
+
+  // The later `**` takes the name that the earlier one would have.
   any_names_can_take_more(pattern, names, to, name_at - 1 + to - from, name_at + to - from)
   if name_at < names.size {
     later_any_names_will_do(pattern, names, from, name_at + 1, to)

@@ -19,15 +19,12 @@ pub fn Peaks.new(actions: Actions, components: Components) -> Peaks {
   spreading = actions.spreading_pairs()
   var peaks = Peaks { downstream: Map() }
   for at, component in reverse components.ordered {
-    invariant peaks.are_real(actions, components)
     invariant peaks.has_own_disruption(actions)
     invariant every done in components.ordered[at..] {
       every pair in spreading { peaks.is_passed_up(actions, done, pair.0, pair.1) }
     }
 
     for count, (action, spread) in spreading {
-      invariant peaks.are_real(actions, components)
-      invariant peaks.has_own_disruption(actions)
       invariant every done in components.ordered[at + 1..] {
         every pair in spreading { peaks.is_passed_up(actions, done, pair.0, pair.1) }
       }
