@@ -77,6 +77,21 @@ pub proof fn dependents_are_kept_up(
   }
 }
 
+// So a limit is compared with the numbers that the caller gave.
+pub proof fn steps_are_as_declared(
+  planner: Planner,
+  policy: Policy,
+  declared: [Component],
+  plan: Plan,
+) {
+  require planner.is_built_from(policy, declared), planner.is_sound(plan)
+  claim every step in plan.steps {
+    any action in policy.actions {
+      action.name == step.action and action.disruption == step.disruption
+    }
+  }
+}
+
 // No change waits for nothing: any plan that has a deferred change has a step over the limit. That
 // step does the job of the peak that was reported.
 pub proof fn deferring_was_needed(
