@@ -14,13 +14,15 @@
 5. Nothing is done without a cause, and the plan gives every cause.
 6. The part of a batch that fits under a limit never needs an action over that limit, even on another component.
 7. A split loses no change, and holds one back only if it would break the limit.
+8. A component's steps come after those of all that it depends on, even through components that have no step.
 
 ## Other rules
 - Names, kinds, paths and texts are compared exactly, including their case.
-- Ints and floats are compared by exact value, so 2 to 2.0 is no change. NaN can't be compared, and NaN to NaN counts as a change.
+- Ints and floats are compared by exact value, so 2 to 2.0 is no change. NaN can't be compared, and NaN to NaN counts as a change. No `:one_of` matches NaN, even one that lists it, and every `:none_of` does. 0.0 to -0.0 is no change.
 - An absent value is neither below nor above anything, so adding or removing a field is neither `:up` nor `:down`.
 - A rule's pattern has to match the whole path. `disk` doesn't match `disk.size`, nor `disk.size` a change to `disk`.
 - A rule may name a kind that no component has, so that one policy can serve several systems.
+- A rule with `kind: ""` is only for components that have no kind. A rule for every kind leaves `kind` out.
 - Components keep their declared order, except that a dependency is brought forward. A batch's order never affects the order of the steps.
 - If two steps on a component both cover what a cause needs, both list it.
 - `plan_within` judges each change alone, so it may separate two fields that you meant to change together.

@@ -77,17 +77,40 @@ A value is `:int`, `:float`, `:text`, `:bool` or `:absent`. Give each item of a 
 - A change whose two values are the same needs nothing. A plan holds and prints its values, so for a secret pass something that differs when it does, such as its version number, and not `"***"`.
 
 ## What's proved
-For every planner and batch, in the plans from both `plan` and `plan_within`:
-- Each change has a step on its component that's at least as strong as each of its matching rules demands, and that lists it as a cause.
-- A change that no rule matches gets the default in the same way, unless its values are the same.
+For every policy, set of components and batch, in the plans from both `plan` and `plan_within`:
+- Each change has a step on its component that's at least as strong as each of its matching rules demands. Every such step lists it as a cause.
+- A change that no rule surely matches gets the default in the same way.
+- A change is passed over as no change only if its two values are exactly the same. Case counts, and so does the last bit of a float.
+- Whether a rule matches is as the table above says, for its path, exceptions, kind, values and direction, under its own order.
 - No component gets an action twice, or alongside one that covers it.
-- Whatever a step spreads is covered on every direct dependent, and a component's steps come after its dependencies'.
+- Whatever a step spreads is covered on every direct dependent.
+- A component's steps come after those of all that it depends on, even through components that have no step. Among themselves, they're in the order in which you declared the actions.
 - Every cause is real, and every step's action is exactly what one of its causes needs.
+- The rules, the default, the kinds, the dependencies, the disruptions and what each action covers and spreads are those that you declared.
 - A batch is refused only for an unknown component or a field that's changed twice, and always for those.
 
-Also, `plan_within` plans no step over the limit, and puts each change in exactly one of its two parts, in the batch's order.
+And for `plan_within`:
+- It plans no step over the limit, and puts each change in exactly one of its two parts, in the batch's order.
+- It defers a change only if every plan that has that change has a step over the limit.
+- The action that it reports for a deferred change does come of that change, and the change would fit under that action's disruption.
 
-These take as given whether a rule matches a change, whether two values are the same, and the tables that `Planner.new` builds from your declarations. Those are only tested. So is the rest: that a change is deferred only if it would break the limit, the worst action that's reported for it, the order of steps within a component, `changes_behind` and printing. The tests compare plans and splits with a plain model on 2,000 and 500 random systems. It isn't proved that a call never panics or always ends.
+The claims are on `Planner.new`, `plan` and `plan_within` in impact.stet, and declarations.stet puts them together in terms of what you declared.
+
+### Where the proofs stop
+- They're about calls that return. It isn't proved that a call never panics or always ends, and the prover assumes that the claims' own calls of `Actions.spreads` and `Actions.disruption` return.
+- What `*`, `?` and `\` match within one name is left to Stet's `glob` library, and is only tested here.
+- A `:custom` order's answers are taken as they come.
+
+### Checked at run time
+`Planner.new` sorts actions and components with Stet's `graph` library. On every call, it checks that the sort lost none, repeated none and put dependencies first, and it panics otherwise.
+
+### Only tested
+- That `Planner.new` accepts good declarations and refuses bad ones, and which fault a `SetupError` or a `BatchError` names.
+- The order of components that don't depend on each other, and that a batch's order doesn't affect the steps'.
+- That a step lists no cause twice, and the order of its causes.
+- `changes_behind`, and printing.
+
+Besides examples, the tests compare plans and splits with a plain model on 2,000 and 500 random systems, and `Planner.new` with one on 2,000 random sets of declarations.
 
 ## Speed
 Each change is tried against every rule, and each call visits every component. test/large.stet plans 100,000 changes to 50,000 components under 500 rules, which takes about half a second.

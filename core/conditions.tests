@@ -12,6 +12,12 @@ expect verdicts(:at_most(:int(5))) == [:yes, :yes, :no, :no, :unsure]
 expect verdicts(:at_least(:int(5))) == [:no, :yes, :yes, :no, :unsure]
 expect verdicts(:above(:int(5))) == [:no, :no, :yes, :no, :unsure]
 
+test "NaN is in no list" {
+  nan = Value.float(0.0 / 0.0)
+  expect ValueTest.one_of([nan]).judge(nan, :numbers) == :no
+  expect ValueTest.none_of([nan]).judge(nan, :numbers) == :yes
+}
+
 test "a bound is compared by the order that it's given" {
   sizes = Order.scale(["s", "m", "xl"])
   samples: List<Value> = [:text("s"), :text("m"), :text("xl"), :absent, :int(5)]
