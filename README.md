@@ -79,7 +79,7 @@ A value is `:int`, `:float`, `:text`, `:bool` or `:absent`. Give each item of a 
 ## What's proved
 For every policy, set of components and batch, in the plans from both `plan` and `plan_within`:
 - Each change has a step on its component that's at least as strong as each of its matching rules demands. Every such step lists it as a cause.
-- A change that no rule surely matches gets the default in the same way.
+- A change that no rule surely matches gets the default in the same way, unless its values are the same.
 - A change is passed over as no change only if its two values are exactly the same. Case counts, and so does the last bit of a float.
 - Whether a rule matches is as the table above says, for its path, exceptions, kind, values and direction, under its own order.
 - No component gets an action twice, or alongside one that covers it.
@@ -102,7 +102,7 @@ The claims are on `Planner.new`, `plan` and `plan_within` in impact.stet, and de
 - A `:custom` order's answers are taken as they come.
 
 ### Checked at run time
-`Planner.new` sorts actions and components with Stet's `graph` library. On every call, it checks that the sort lost none, repeated none and put dependencies first, and it panics otherwise.
+`Planner.new` sorts actions and components with Stet's `graph` library. On every call, it checks that the sort lost none, repeated none and put dependencies first, and it returns no planner otherwise.
 
 ### Only tested
 - That `Planner.new` accepts good declarations and refuses bad ones, and which fault a `SetupError` or a `BatchError` names.

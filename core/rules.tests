@@ -38,6 +38,11 @@ test "a rule that can't tell applies, but doesn't stand in for the default" {
     == [by_rule("refresh", "disk"), possible]
 }
 
+test "a demand that's made twice counts once" {
+  rules = [Rule { ..any_disk(), needs: ["refresh", "refresh"] }, any_disk()]
+  expect demands(rules, "disk.size", :int(1), :int(2)) == [by_rule("refresh", "disk")]
+}
+
 test "a rule that needs nothing makes a change harmless" {
   expect demands([Rule { name: "note", path: "note", needs: [] }], "note", :absent, :int(1)) == []
 }
