@@ -67,6 +67,20 @@ test "a rule can ask about the old and the new value together" {
   expect demands(rules, "disk.size", :text("auto"), :int(2047)) == [by_default()]
 }
 
+test "a rule that lists NaN is about NaN" {
+  nan = Value.float(0.0 / 0.0)
+  broken = Rule { name: "broken", path: "disk.ratio", after: :one_of([nan]), needs: ["replace"] }
+  expect demands([any_disk(), broken], "disk.ratio", :float(0.5), nan)
+    == [by_rule("refresh", "disk"), by_rule("replace", "broken")]
+}
+
+test "a harmless rule that leaves out NaN leaves it to the default" {
+  nan = Value.float(0.0 / 0.0)
+  tuning = Rule { name: "tuning", path: "ratio", after: :none_of([nan]), needs: [] }
+  expect demands([tuning], "ratio", :float(0.5), :float(0.7)) == []
+  expect demands([tuning], "ratio", :float(0.5), nan) == [by_default()]
+}
+
 fn by_length(a: Value, b: Value) -> Comparison? {
   Order.numbers.compare(:int("{a}".size), :int("{b}".size))
 }
