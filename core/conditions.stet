@@ -31,6 +31,10 @@ internal fn ValueTest.judge(self, value: Value, order: Order) -> Verdict {
   claim (result is :yes) == @is_met(value, order, false)
   claim (result is not :no) == @is_met(value, order, true)
 
+  // Whatever "the same" means, a list never overlooks the very value that it has.
+  claim if self is :one_of(listed) and listed.any(each => identical(each, value)) { result is :yes }
+  claim if self is :none_of(listed) and listed.any(each => identical(each, value)) { result is :no }
+
   match self {
     :any => :yes
     :one_of(listed) => verdict_of(listed.any(each => each.is_same_as(value)))
