@@ -18,7 +18,7 @@
 
 ## Other rules
 - Names, kinds, paths and texts are compared exactly, including their case.
-- Ints and floats are compared by exact value, so 2 to 2.0 is no change. NaN can't be compared, and NaN to NaN counts as a change. No `:one_of` matches NaN, even one that lists it, and every `:none_of` does. 0.0 to -0.0 is no change.
+- Ints and floats are compared by exact value, so 2 to 2.0 is no change. NaN can't be compared, and NaN to NaN counts as a change. A `:one_of` or a `:none_of` may list NaN, which stands for every NaN. 0.0 to -0.0 is no change.
 - An absent value is neither below nor above anything, so adding or removing a field is neither `:up` nor `:down`.
 - A rule's pattern has to match the whole path. `disk` doesn't match `disk.size`, nor `disk.size` a change to `disk`.
 - A rule may name a kind that no component has, so that one policy can serve several systems.

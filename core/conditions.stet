@@ -37,13 +37,18 @@ internal fn ValueTest.judge(self, value: Value, order: Order) -> Verdict {
 
   match self {
     :any => :yes
-    :one_of(listed) => verdict_of(listed.any(each => each.is_same_as(value)))
-    :none_of(listed) => verdict_of(not listed.any(each => each.is_same_as(value)))
+    :one_of(listed) => verdict_of(is_listed(value, listed))
+    :none_of(listed) => verdict_of(not is_listed(value, listed))
     :below(bound) => compares_as(value, bound, order, [:less])
     :at_most(bound) => compares_as(value, bound, order, [:less, :equal])
     :at_least(bound) => compares_as(value, bound, order, [:greater, :equal])
     :above(bound) => compares_as(value, bound, order, [:greater])
   }
+}
+
+// NaN isn't the same as itself, but a rule that lists it can only mean to match it.
+fn is_listed(value: Value, listed: [Value]) -> Bool {
+  listed.any(each => each.is_same_as(value) or (each.is_nan() and value.is_nan()))
 }
 
 // False if the test has a bound that the order can't compare with anything, even itself.
@@ -85,8 +90,8 @@ fn compares_as(a: Value, b: Value, order: Order, wanted: [Comparison]) -> Verdic
 internal spec fn ValueTest.is_met(self, value: Value, order: Order, if_unknown: Bool) -> Bool {
   match self {
     :any => true
-    :one_of(listed) => any each in listed { are_same(each, value) }
-    :none_of(listed) => every each in listed { not are_same(each, value) }
+    :one_of(listed) => any each in listed { stands_for(each, value) }
+    :none_of(listed) => every each in listed { not stands_for(each, value) }
     :below(bound) =>
       order.has_less(value, bound) or (if_unknown and is_unknown(order, value, bound))
     :at_most(bound) => order.has_less(value, bound)
@@ -114,6 +119,10 @@ internal spec fn Direction.is_met(
     :added => before is :absent and after is not :absent
     :removed => before is not :absent and after is :absent
   }
+}
+
+spec fn stands_for(listed: Value, value: Value) -> Bool {
+  are_same(listed, value) or identical(listed, value)
 }
 
 spec fn is_unknown(order: Order, a: Value, b: Value) -> Bool {

@@ -12,10 +12,16 @@ expect verdicts(:at_most(:int(5))) == [:yes, :yes, :no, :no, :unsure]
 expect verdicts(:at_least(:int(5))) == [:no, :yes, :yes, :no, :unsure]
 expect verdicts(:above(:int(5))) == [:no, :no, :yes, :no, :unsure]
 
-test "NaN is in no list" {
-  nan = Value.float(0.0 / 0.0)
-  expect ValueTest.one_of([nan]).judge(nan, :numbers) == :no
-  expect ValueTest.none_of([nan]).judge(nan, :numbers) == :yes
+test "every NaN is in a list that has one, and in no other" {
+  nan = Value.float(F64.from_bits(each(0x7ff8_0000_0000_0000, 0xfff8_0000_0000_0001)))
+  with_nan: List<Value> = [:int(1), :float(0.0 / 0.0)]
+  expect ValueTest.one_of(with_nan).judge(nan, :numbers) == :yes
+  expect ValueTest.none_of(with_nan).judge(nan, :numbers) == :no
+  expect ValueTest.one_of(with_nan).judge(:float(0.0), :numbers) == :no
+
+  without: List<Value> = [:float(0.0), :text("NaN"), :absent]
+  expect ValueTest.one_of(without).judge(nan, :numbers) == :no
+  expect ValueTest.none_of(without).judge(nan, :numbers) == :yes
 }
 
 test "a bound is compared by the order that it's given" {

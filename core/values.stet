@@ -24,6 +24,8 @@ pub fn Value.is_same_as(self, other: Value) -> Bool {
   self == other or compare_numbers(self, other) == :equal
 }
 
+internal fn Value.is_nan(self) -> Bool { self is :float(number) and number.is_nan() }
+
 pub type Comparison = less | equal | greater
 
 // Which of two values is the greater.
