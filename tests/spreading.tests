@@ -43,7 +43,24 @@ test "a cause is listed by every step that covers it, and by no other" {
 test "a step is traced back to the changes behind it" {
   plan = shop().plan([change("api", "theme.color"), change("db", "schema"), change("db", "key")])
   expect outline(plan) == ["migrate db", "rekey db", "restart api", "reconnect web"]
-  expect plan.changes_behind(0) == [1] and plan.changes_behind(3) == [0, 2]
+  expect plan.changes_behind(0) == [1] and plan.changes_behind(2) == [0, 2]
+
+  // The restart takes care of the color, but a color never makes a dependent reconnect.
+  expect plan.changes_behind(3) == [2]
+}
+
+test "a change that a stronger step takes care of is still behind what it would spread itself" {
+  plan = shop().plan([change("db", "memory"), change("db", "disk.size", 9, 1)])
+  expect outline(plan) == ["replace db", "reconnect api"]
+  expect plan.changes_behind(1) == [0, 1]
+}
+
+test "a change is only behind the steps that its own action spreads to" {
+  plan = shop().plan([change("db", "memory"), change("db", "key")])
+  expect outline(plan) == ["restart db", "rekey db", "restart api", "reconnect web"]
+
+  // The first only makes api reconnect, which goes no further.
+  expect plan.changes_behind(2) == [0, 1] and plan.changes_behind(3) == [1]
 }
 
 test "a component that's reached by two routes acts once, after both" {
