@@ -1,7 +1,7 @@
 // Compares the package with a slow, plain model, which calls none of its code.
 
 import impact {
-  Action, Cause, Change, Component, Order, Plan, Planner, Reason, Rule, Value, ValueTest,
+  Action, Cause, Change, Component, Order, Plan, Planner, Reason, Rule, Step, Value, ValueTest,
 }
 import ./worlds { World, random_world }
 
@@ -211,6 +211,27 @@ test "a plan has the model's steps and causes, in a valid order" {
   backward = planner.plan(world.batch.reversed())
   expect backward.steps.map(step => (step.component, step.action))
     == plan.steps.map(step => (step.component, step.action))
+}
+
+test "a change is behind steps for all that it would need alone, and behind no other" {
+  world = random_world(each(0..2000))
+  plan = Planner.new(world.policy, world.components).plan(world.batch)
+  behind = List.filled_by(plan.steps.size, at => plan.changes_behind(at))
+  for index, change in plan.changes {
+    jobs = all_jobs(world, [change])
+
+    var blamed_for = List<Step>()
+    for at, step in plan.steps {
+      if behind[at].has(index) { blamed_for.push(step) }
+    }
+
+    expect blamed_for.all(step => jobs.any(job => does(world, step, job)))
+    expect jobs.all(job => blamed_for.any(step => does(world, step, job)))
+  }
+}
+
+fn does(world: World, step: Step, job: Job) -> Bool {
+  step.component == job.0 and covers(world, step.action, job.1)
 }
 
 fn worst(world: World, batch: [Change]) -> Int? {
