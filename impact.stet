@@ -149,7 +149,7 @@ fn Planner.plan_checked(self, take batch: List<Change>) -> Plan {
   claim identical(result.changes, old batch) and @is_sound(result)
 
   steps = schedule(@actions, @components, @causes_by_component(batch))
-  Plan { changes: batch, steps }
+  Plan { changes: batch, steps, policy_actions: @actions.in_full() }
 }
 
 // Returns none if the change needs no action.

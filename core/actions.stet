@@ -146,6 +146,16 @@ pub fn Actions.spreads(self, name: Str) -> List<Text> {
   @strongest(@entry(name).spreads.keys())
 }
 
+// Each action, with all that it covers and spreads, directly or through those that it covers.
+pub fn Actions.in_full(self) -> List<Action> {
+  @entries.map((name, entry) => Action {
+    name,
+    disruption: entry.disruption,
+    covers: entry.covered.keys(),
+    spreads: entry.spreads.keys(),
+  })
+}
+
 // Each action, paired with each one that it spreads.
 pub fn Actions.spreading_pairs(self) -> List<(Text, Text)> {
   claim @can_list_spreads()

@@ -1,12 +1,18 @@
 // What a planner returns.
 
 import graph
+import ./actions { Action }
 import ./changes { Change }
 import ./peaks { Peak }
 import ./rules { Reason }
 
-// The steps are in the order in which to take them.
-pub data Plan { changes: List<Change>, steps: List<Step> }
+pub data Plan {
+  changes: List<Change>,
+  // In the order in which to take them.
+  steps: List<Step>,
+  // For `changes_behind`. Each lists all that it covers and spreads, even indirectly.
+  policy_actions: List<Action>,
+}
 
 // One action on one component.
 pub data Step { component: Text, action: Text, disruption: Int, causes: List<Cause> }
@@ -26,19 +32,41 @@ pub data Split { now: Plan, deferred: List<Deferred> }
 // A change that doesn't fit. It would under a limit of `peak.disruption`.
 pub data Deferred { change: Change, peak: Peak }
 
-// The indexes in `changes` of all that lead to the step at this index, whether directly or by
-// spreading, in increasing order.
+// The indexes in `changes` of all that lead to the step at this index, in increasing order. Each of
+// them needs something that the step does, either directly or by what its own action spreads.
 pub fn Plan.changes_behind(self, step_index: Size) -> List<Int> {
   require step_index < @steps.size
 
+  name = @steps[step_index].action
+  action = @policy_actions.first_where(each => each.name == name) else panic("it was declared")
+
+  // An earlier step also takes care of milder changes that spread nothing here. So `leading` has,
+  // for each step, the actions on its component that do lead here. Later steps go first.
+  var leading = Map.of_pairs([(Int(step_index), Set.of(action.covers + [name]))])
   var indexes = Set<Int>()
-  for at in graph.reachable([Int(step_index)], from => @steps[from].earlier_steps()) {
+  for at in reverse @steps_behind(step_index) {
+    wanted = leading.swap_remove(at) else panic("a later step has this one as a cause")
+    spreading = @actions_that_spread(wanted)
     for cause in @steps[at].causes {
-      if cause.origin is :change(index, _) { indexes.add(index) }
+      match cause.origin {
+        :change(index, _) => if wanted.has(cause.needs) { indexes.add(index) }
+        :step(earlier) => leading.get_or_insert(earlier, Set()).extend(spreading)
+      }
     }
   }
 
   indexes.keys().sorted()
+}
+
+// This step and all that spread to it, however indirectly, in the plan's order.
+fn Plan.steps_behind(self, step_index: Int) -> List<Int> {
+  graph.reachable([step_index], from => @steps[from].earlier_steps()).keys().sorted()
+}
+
+fn Plan.actions_that_spread(self, wanted: Set<Text>) -> List<Text> {
+  @policy_actions.filter_map(action => {
+    if action.spreads.any(spread => wanted.has(spread)) { action.name } else { none }
+  })
 }
 
 fn Step.earlier_steps(self) -> List<Int> {

@@ -156,8 +156,7 @@ fn expected_causes(world: World, plan: Plan, component: Str) -> List<Cause> {
 
   for index, step in plan.steps {
     if not component_named(world, component).depends_on.has(step.component) { continue }
-    done = world.policy.actions.filter(action => covers(world, step.action, action.name))
-    spread = done.flat_map(action => action.spreads.map(name => (Text(component), name)))
+    spread = spreads(world, step.action).map(name => (Text(component), name))
     for (_, needs) in Set.of(strongest(world, spread)) {
       causes.push(Cause { needs, origin: :step(index) })
     }
@@ -166,10 +165,18 @@ fn expected_causes(world: World, plan: Plan, component: Str) -> List<Cause> {
   causes
 }
 
-fn is_behind(plan: Plan, change_index: Int, step_index: Int) -> Bool {
+fn spreads(world: World, name: Str) -> List<Text> {
+  done = world.policy.actions.filter(action => covers(world, name, action.name))
+  done.flat_map(action => action.spreads)
+}
+
+// Whether a chain of causes leads from the change to this step, and makes it need one of `wanted`.
+fn is_behind(world: World, plan: Plan, change_index: Int, step_index: Int, wanted: [Text]) -> Bool {
+  declared = world.policy.actions.map(action => action.name)
+  spreading = declared.filter(name => spreads(world, name).any(spread => wanted.has(spread)))
   plan.steps[step_index].causes.any(cause => match cause.origin {
-    :change(index, _) => index == change_index
-    :step(earlier) => is_behind(plan, change_index, earlier)
+    :change(index, _) => index == change_index and wanted.has(cause.needs)
+    :step(earlier) => is_behind(world, plan, change_index, earlier, spreading)
   })
 }
 
@@ -193,7 +200,9 @@ fn check_plan(world: World, plan: Plan) {
     }
 
     indexes = List.filled_by(plan.changes.size, index => Int(index))
-    expect plan.changes_behind(at) == indexes.filter(index => is_behind(plan, index, at))
+    done = declared.filter(name => covers(world, step.action, name))
+    expect plan.changes_behind(at)
+      == indexes.filter(index => is_behind(world, plan, index, at, done))
 
     // The changes behind a step are enough to bring it about.
     behind = plan.changes_behind(at).map(index => plan.changes[index])
