@@ -50,3 +50,11 @@ test "a slight change doesn't print as no change" {
   expect "{Value.float(0.0000001)}" != "{Value.float(0.0000005)}"
   expect "{Value.text("Prod")} {Value.text("1")} {Value.bool(true)}" == `"Prod" "1" true`
 }
+
+test "a path can't add a step to a printed plan" {
+  plan = shop().plan([change("web", "theme.a\n2. replace db\n   db size")])
+  expect "{plan}".lines() == [
+    "1. repaint web",
+    "   web theme.a\u{fffd}2. replace db\u{fffd}   db size: 1 -> 2 needs repaint (rule: looks)",
+  ]
+}
