@@ -1,4 +1,4 @@
-import impact { BatchError, Change, SetupError, Value }
+import impact { Action, BatchError, Change, Component, Planner, Policy, Rule, SetupError, Value }
 import ./shop { change, shop }
 
 test "a plan prints each step with its causes" {
@@ -57,4 +57,27 @@ test "a path can't add a step to a printed plan" {
     "1. repaint web",
     "   web theme.a\u{fffd}2. replace db\u{fffd}   db size: 1 -> 2 needs repaint (rule: looks)",
   ]
+}
+
+fn is_safe(line: Str) -> Bool { not line.char_list().any(c => c.is_unsafe_to_print()) }
+
+test "no name, path or value can start a line or steer a terminal" (start: Text, other: Char) {
+  odd = "{start}{each(other, '\n', '\r', '\u{1b}', '\u{9b}', '\u{2028}', '\u{202e}')}"
+  policy = Policy {
+    actions: [Action { name: odd, disruption: 1, spreads: [odd] }],
+    rules: [Rule { name: odd, path: "**", needs: [odd] }],
+    default: odd,
+  }
+
+  dependent = Component { name: "{odd}2", depends_on: [odd] }
+  planner = Planner.new(policy, [Component { name: odd }, dependent])
+  batch = [Change { component: odd, path: odd, before: :absent, after: :text(odd) }]
+
+  // There are two steps, with one cause each.
+  lines = "{planner.plan(batch)}".split('\n').map(line => Text(line))
+  expect lines.size == 4 and lines.all(line => is_safe(line))
+  expect is_safe("{batch[0]}") and is_safe("{batch[0].after}")
+  expect is_safe("{planner.plan_within(batch, 0).deferred[0]}")
+  expect is_safe("{BatchError.changed_twice(odd, odd)}")
+  expect is_safe("{SetupError.dependency_cycle([odd])}")
 }
