@@ -25,4 +25,5 @@
 - A rule with `kind: ""` is only for components that have no kind. A rule for every kind leaves `kind` out.
 - Components keep their declared order, except that a dependency is brought forward. A batch's order never affects the order of the steps.
 - If two steps on a component both cover what a cause needs, both list it.
+- In anything that's printed, a control character or a direction mark shows as an escape or as U+FFFD, so a line break in a path can't pass for a step. The data keeps the text as it was given.
 - `plan_within` judges each change alone, so it may separate two fields that you meant to change together.

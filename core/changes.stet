@@ -1,3 +1,4 @@
+import printf { replace_control_chars }
 import ./values { Value }
 
 // One field of one component going from one value to another. The path has dots between its names,
@@ -5,5 +6,7 @@ import ./values { Value }
 pub data Change { component: Text, path: Text, before: Value, after: Value }
 
 pub Change is Shown {
-  fn text(self) -> Text { "{@component} {@path}: {@before} -> {@after}" }
+  fn text(self) -> Text {
+    replace_control_chars("{@component} {@path}: {@before} -> {@after}")
+  }
 }

@@ -1,3 +1,5 @@
+import printf { replace_control_chars }
+
 // What's wrong with a policy, or with the components that it's applied to.
 pub type SetupError =
   | duplicate_action(Text)
@@ -16,7 +18,7 @@ pub type SetupError =
 
 pub SetupError is Shown {
   fn text(self) -> Text {
-    match self {
+    message = match self {
       :duplicate_action(name) => "the action {name} is declared twice"
       :unknown_action(name) => "no action is named {name}"
       :cover_cycle(names) => "these actions cover each other in a cycle: {names.join(", ")}"
@@ -28,6 +30,8 @@ pub SetupError is Shown {
       :dependency_cycle(names) =>
         "these components depend on each other in a cycle: {names.join(", ")}"
     }
+
+    replace_control_chars(message)
   }
 }
 
@@ -40,9 +44,11 @@ pub type BatchError =
 
 pub BatchError is Shown {
   fn text(self) -> Text {
-    match self {
+    message = match self {
       :unknown_component(name) => "no component is named {name}"
       :changed_twice(component, path) => "{component} {path} is changed twice in one batch"
     }
+
+    replace_control_chars(message)
   }
 }

@@ -1,6 +1,7 @@
 // What a planner returns.
 
 import graph
+import printf { replace_control_chars }
 import ./actions { Action }
 import ./changes { Change }
 import ./peaks { Peak }
@@ -84,7 +85,8 @@ pub Plan is Shown {
       for cause in step.causes { lines.push("   {@describe(cause)}") }
     }
 
-    lines.join("\n")
+    // A line break in a name mustn't pass for another step.
+    lines.map(line => replace_control_chars(line)).join("\n")
   }
 }
 
@@ -108,6 +110,8 @@ fn describe_reason(reason: Reason) -> Text {
 
 pub Deferred is Shown {
   fn text(self) -> Text {
-    "{@change} needs {@peak.action} of {@peak.component} (disruption {@peak.disruption})"
+    replace_control_chars(
+      "{@change} needs {@peak.action} of {@peak.component} (disruption {@peak.disruption})"
+    )
   }
 }

@@ -1,6 +1,7 @@
 // The values that a field can have, and the ways to put them in order.
 
 import json
+import printf { replace_control_chars }
 
 // A field that's added was `absent` before, and one that's removed is `absent` afterward.
 pub type Value = absent | bool(Bool) | int(Int) | float(F64) | text(Text)
@@ -12,7 +13,7 @@ pub Value is Shown {
       :bool(flag) => "{flag}"
       :int(number) => "{number}"
       :float(number) => "{number}"
-      :text(words) => json.quote(words)
+      :text(words) => replace_control_chars(json.quote(words))
     }
   }
 }
