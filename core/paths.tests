@@ -60,3 +60,38 @@ test "every short pattern agrees with a slow matcher on every short path" {
     }
   }
 }
+
+// Goes by whole characters, and tries every run for each `*`.
+fn name_matches_slowly(pattern: [Char], name: [Char]) -> Bool {
+  first = pattern.first() else return name.is_empty()
+  if first == '*' and name_matches_slowly(pattern[1..], name) { return true }
+  next = name.first() else return false
+  if first == '*' { return name_matches_slowly(pattern, name[1..]) }
+  if first == '\\' and pattern.size > 1 {
+    return pattern[1] == next and name_matches_slowly(pattern[2..], name[1..])
+  }
+
+  (first == '?' or first == next) and name_matches_slowly(pattern[1..], name[1..])
+}
+
+// Every name of at most `length` of these characters.
+fn all_names(characters: [Str], length: Int) -> List<Text> {
+  var names: List<Text> = [""], longest = copy names
+  for _ in 0..length {
+    longest = longest.flat_map(name => characters.map(character => "{name}{character}"))
+    names.extend(longest)
+  }
+
+  names
+}
+
+test "wildcards within a name agree with a slow matcher, on characters of every width" {
+  names = all_names(["a", "é", "色", "🎨", "*", `\`], 3)
+  for pattern in all_names(["a", "色", "*", "?", `\`], 5) {
+    parsed = Pattern.new(pattern)
+    characters = pattern.char_list()
+    for name in names {
+      expect parsed.matches([name]) == name_matches_slowly(characters, name.char_list())
+    }
+  }
+}
