@@ -64,7 +64,7 @@ A rule matches a change that meets all of its conditions, and **every rule that 
 
 | Field | Condition |
 |-|-|
-| `path` | A pattern over names with dots between them. `**` is any number of names, including none. Within a name, `*` is any run of characters, `?` is one, and `\` makes the next literal. |
+| `path` | A pattern over names with dots between them. `**` is any number of names, including none. Within a name, `*` is any run of characters, `?` is one, and `\` makes the next literal. A dot always divides names, even after a `\`. |
 | `except` | Patterns for paths to leave out. |
 | `kind` | The component has this `kind`. |
 | `before`, `after` | The old or new value is `:one_of(values)`, `:none_of(values)`, `:below(v)`, `:at_most(v)`, `:at_least(v)` or `:above(v)`. |
@@ -74,6 +74,7 @@ A rule matches a change that meets all of its conditions, and **every rule that 
 A value is `:int`, `:float`, `:text`, `:bool` or `:absent`. Give each item of a list or a record its own path, such as `disks.0.size`.
 
 - If a rule depends on values that it can't compare, such as `"1TB"` and `"5GB"` under `:numbers`, its actions are planned anyway, and their cause says so. So is the default, unless another rule matches.
+- Adding or removing a field is neither `:up` nor `:down`. If removing `disk.size` is as bad as shrinking it, write a `:removed` rule too.
 - A change whose two values are the same needs nothing. A plan holds and prints its values, so for a secret pass something that differs when it does, such as its version number, and not `"***"`.
 
 ## What's proved
@@ -108,7 +109,7 @@ The claims are on `Planner.new`, `plan` and `plan_within` in impact.stet, and de
 - That `Planner.new` accepts good declarations and refuses bad ones, and which fault a `SetupError` or a `BatchError` names.
 - The order of components that don't depend on each other, and that a batch's order doesn't affect the steps'.
 - That a step lists no cause twice, and the order of its causes.
-- `changes_behind`, and printing.
+- `changes_behind`, the `policy_actions` that a plan carries for it, and printing.
 
 Besides examples, the tests compare plans and splits with a plain model on 2,000 and 500 random systems, and `Planner.new` with one on 2,000 random sets of declarations.
 
