@@ -1,15 +1,9 @@
 # Notes
 
 ## Open questions about the spec
-- **Is the disruption limit a ceiling or a budget?** It's taken as a ceiling on each action ("nothing worse than a restart"), so exactly one largest part of a batch fits. Ten restarts fit wherever one does.
-- **Which is "its rule" when several match a change?** All of them. A narrow rule never weakens a broad one, unless the broad one lists that path under `except`.
-- **What if a rule can't tell whether it matches,** as when it asks whether "100GB" to "50GB" is a decrease? Its actions are planned, and the cause says that the rule may apply. Such a rule doesn't count as recognizing the change, so the default is planned too unless another rule does.
-- **May a batch change one field twice?** No, it's refused. Holding back 100 to 50 while applying 50 to 60 would shrink a disk under a plan for growing it.
-- **Is removing a field a decrease?** No, so a rule for `disk.size` going `:down` misses its removal. If a broader rule such as `disk.**` matches, the plan has only that rule's milder action, and no default. The alternative is to say that such a rule can't tell, and plan its actions.
 - **Can a name have a dot in it,** as a host's does? No, every dot divides names, even after a `\`. So neither `hosts.*.port` nor `hosts.a\.com.port` matches `hosts.a.com.port`, and a broader rule may then hide the miss. The alternative is an escape in paths as well as patterns, or refusing a pattern that has `\.`.
 - **Is NaN to NaN a change?** Yes, to be cautious. A caller who passes every field, changed or not, gets an action for a NaN in every plan.
 - **Should a scale that lists a text twice be refused?** It's accepted, and the first place counts. Under `["l", "s", "m", "l"]`, "l" to "s" is `:up`, so a rule for shrinking misses it.
-- **Should fields that belong together be held back together?** `plan_within` judges each change alone, so it may apply a new certificate and defer its key.
 
 ## Rules that must always hold
 1. Every change gets an action at least as strong as each of its rules demands.
@@ -22,6 +16,11 @@
 8. A component's steps come after those of all that it depends on, even through components that have no step.
 
 ## Other rules
+- The limit is a ceiling on each action, and not a budget. Ten restarts fit wherever one does.
+- Every rule that matches a change applies. A narrow rule never weakens a broad one, unless the broad one lists that path under `except`.
+- A rule that can't compare its values is assumed to apply. It doesn't count as recognizing the change, so the default is planned too unless another rule does.
+- A batch that changes one field twice is refused.
+- A split judges each change alone, even if two fields belong together.
 - Names, kinds, paths and texts are compared exactly, including their case.
 - Ints and floats are compared by exact value, so 2 to 2.0 is no change. NaN is neither below nor above any number, so a bound or a direction can't tell about it. A `:one_of` or a `:none_of` may list NaN, which stands for every NaN. 0.0 to -0.0 is no change.
 - An absent value is neither below nor above anything, so adding or removing a field is neither `:up` nor `:down`.
