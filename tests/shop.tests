@@ -1,4 +1,4 @@
-// A small system that several tests share.
+// Small systems that several tests share.
 
 import impact { Action, Change, Component, Plan, Planner, Policy, Rule }
 
@@ -36,6 +36,17 @@ pub fn shop() -> Planner {
     Component { name: "api", depends_on: ["db"] },
     Component { name: "db", kind: "database" },
   ])
+}
+
+// One component, db, under these rules. The default is a restart.
+pub fn lone_db(rules: [Rule]) -> Planner {
+  actions = [
+    Action { name: "reload", disruption: 1 },
+    Action { name: "restart", disruption: 2, covers: ["reload"] },
+    Action { name: "replace", disruption: 3, covers: ["restart"] },
+  ]
+
+  Planner.new(Policy { actions, rules, default: "restart" }, [Component { name: "db" }])
 }
 
 pub fn change(component: Str, path: Str, before: Int = 1, after: Int = 2) -> Change {

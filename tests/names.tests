@@ -1,0 +1,71 @@
+// Names that have dots and backslashes in them.
+
+import impact { BatchError, Cause, Rule }
+import ./shop { change, lone_db, outline, shop }
+
+fn by_default(index: Size) -> Cause { Cause { needs: "restart", origin: :change(index, :default) } }
+
+test "a rule matches a name that has a dot in it" {
+  planner = lone_db([
+    Rule { name: "hosts", path: "hosts.**", needs: ["reload"] },
+    Rule { name: "ports", path: "hosts.*.port", needs: ["replace"] },
+  ])
+
+  moved = change("db", `hosts.a\.com.port`)
+  expect "{planner.plan([moved])}".lines() == [
+    "1. replace db",
+    `   db hosts.a\.com.port: 1 -> 2 needs reload (rule: hosts)`,
+    `   db hosts.a\.com.port: 1 -> 2 needs replace (rule: ports)`,
+  ]
+
+  split = planner.plan_within([moved], 2)
+  expect split.now.steps == []
+  expect split.deferred.map(deferred => "{deferred}")
+    == [`db hosts.a\.com.port: 1 -> 2 needs replace of db (disruption 3)`]
+
+  expect outline(planner.plan([change("db", "hosts.a.com.port")])) == ["reload db"]
+}
+
+test "an exception can have a dot within a name" {
+  planner =
+    lone_db([Rule { name: "files", path: "files.*", except: [`files.*\.key`], needs: ["reload"] }])
+
+  expect outline(planner.plan([change("db", `files.app\.conf`)])) == ["reload db"]
+
+  plan = planner.plan([change("db", `files.tls\.key`)])
+  expect outline(plan) == ["restart db"] and plan.steps[0].causes == [by_default(0)]
+}
+
+test "an escaped dot or backslash is one character" {
+  planner = lone_db([
+    Rule { name: "one name", path: "a?b", needs: ["reload"] },
+    Rule { name: "two names", path: `a\\.b`, needs: ["replace"] },
+  ])
+
+  expect outline(planner.plan([change("db", each(`a\.b`, `a\b`, `a\\b`))])) == ["reload db"]
+  expect outline(planner.plan([change("db", `a\\.b`)])) == ["replace db"]
+
+  plan = planner.plan([change("db", "a.b")])
+  expect outline(plan) == ["restart db"] and plan.steps[0].causes == [by_default(0)]
+}
+
+test "a field is changed twice however its paths are spelled" {
+  (first, second) =
+    each((`dirs.C:\tmp`, `dirs.C:\\tmp`), (`dirs.C:\\tmp`, `dirs.C:\tmp`), (`a\`, `a\\`))
+
+  batch = [change("db", first), change("db", second)]
+  twice = BatchError.changed_twice("db", second)
+  expect lone_db([]).plan(batch) fails twice
+  expect lone_db([]).plan_within(batch, each(0, 3)) fails twice
+  expect "{twice}" == "db {second} is changed twice in one batch"
+
+  // On two components they're two fields, and each keeps its spelling.
+  apart = [change("db", first), change("web", second)]
+  expect shop().plan(apart).changes == apart
+  expect shop().plan_within(apart, 0).deferred.map(deferred => deferred.change) == apart
+}
+
+test "a name with a dot in it isn't the same field as two names" {
+  plan = lone_db([]).plan([change("db", "a.b"), change("db", `a\.b`)])
+  expect outline(plan) == ["restart db"] and plan.steps[0].causes == [by_default(0), by_default(1)]
+}
