@@ -16,6 +16,7 @@ import ./core/guarantees {
   does, has_dependencies_first, has_no_covered_step, is_called_for, is_in_order, is_kept_up, is_met,
   is_spread_by, passed_on_is_done,
 }
+import ./core/paths { path_names }
 import ./core/peaks { Peaks, leads_to }
 import ./core/plans
 import ./core/rules { Rules, is_demanded, rule_matches }
@@ -205,11 +206,11 @@ spec fn Planner.is_built_from(self, policy: Policy, declared: [Component]) -> Bo
     and @components.is_built_from(declared)
 }
 
-// Every change is to a declared component, and no two are to the same field.
+// Every change is to a declared component, and no two are to the same field, in any spelling.
 spec fn Planner.is_valid(self, batch: [Change]) -> Bool {
   every at, change in batch {
     @components.get(change.component) is not none and every earlier in batch[..at] {
-      earlier.component != change.component or earlier.path != change.path
+      earlier.component != change.component or path_names(earlier.path) != path_names(change.path)
     }
   }
 }

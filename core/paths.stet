@@ -6,7 +6,7 @@ import glob
 
 // A path is a list of names with dots between them.
 pub fn split_path(path: Str) -> List<Str> {
-  claim result == path.parts('.')
+  claim result == path_names(path)
 
   path.split('.').list()
 }
@@ -24,7 +24,7 @@ const wildcard_characters = ascii_set(`*?\`)
 // Within one name, `*` matches any run of characters, `?` matches one, and a backslash makes the
 // next one literal.
 pub fn Pattern.new(pattern: Str) -> Pattern {
-  claim result.written == pattern.parts('.')
+  claim result.written == pattern_names(pattern)
 
   Pattern { parts: split_path(pattern).map(part_of), written: proof_only(pattern.parts('.')) }
 }
@@ -85,7 +85,34 @@ fn Part.matches(self, name: Str) -> Bool {
 // The claims above are written in terms of these definitions.
 
 pub spec fn path_matches(pattern: Str, path: Str) -> Bool {
-  names_match(pattern.parts('.'), 0, path.parts('.'), 0)
+  names_match(pattern_names(pattern), 0, path_names(path), 0)
+}
+
+pub spec fn path_names(path: [u8]) -> [[u8]] { read_path([], path) }
+
+// Reads from the left. `name` is what has been read of the current name.
+spec fn read_path(name: [u8], rest: [u8]) -> [[u8]] {
+  decreases rest.size
+
+  if rest.size == 0 { return [name] }
+  if rest[0] == '.' { return [name] + read_path([], rest[1..]) }
+  if rest[0] == '\\' and rest.size > 1 and (rest[1] == '.' or rest[1] == '\\') {
+    return read_path(name + [rest[1]], rest[2..])
+  }
+
+  read_path(name + [rest[0]], rest[1..])
+}
+
+// A pattern's names keep their backslashes, which `name_matches` reads.
+pub spec fn pattern_names(pattern: [u8]) -> [[u8]] { read_pattern([], pattern) }
+
+spec fn read_pattern(name: [u8], rest: [u8]) -> [[u8]] {
+  decreases rest.size
+
+  if rest.size == 0 { return [name] }
+  if rest[0] == '.' { return [name] + read_pattern([], rest[1..]) }
+  if rest[0] == '\\' and rest.size > 1 { return read_pattern(name + rest[..2], rest[2..]) }
+  read_pattern(name + [rest[0]], rest[1..])
 }
 
 // Whether a pattern's names from `at` on match a path's from `name_at` on. It tries every number of

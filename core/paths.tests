@@ -33,12 +33,13 @@ test "many ** don't make a mismatch slow" {
 }
 
 // Tries every number of names for each `**`.
-fn matches_slowly(pattern: [Str], names: [Str]) -> Bool {
+fn matches_slowly(pattern: [Text], names: [Text]) -> Bool {
   first = pattern.first() else return names.is_empty()
   if first == "**" and matches_slowly(pattern[1..], names) { return true }
   name = names.first() else return false
   if first == "**" { return matches_slowly(pattern, names[1..]) }
-  (first == "*" or first == name) and matches_slowly(pattern[1..], names[1..])
+  name_matches_slowly(first.char_list(), name.char_list())
+    and matches_slowly(pattern[1..], names[1..])
 }
 
 // Every path of one to five of these names.
@@ -55,8 +56,9 @@ fn all_paths(names: [Str]) -> List<Text> {
 test "every short pattern agrees with a slow matcher on every short path" {
   paths = all_paths(["a", "b"])
   for pattern in all_paths(["a", "b", "*", "**"]) {
+    parts = divide_slowly(pattern, `\\`, `\.`)
     for path in paths {
-      expect matches(pattern, path) == matches_slowly(split_path(pattern), split_path(path))
+      expect matches(pattern, path) == matches_slowly(parts, divide_slowly(path, `\`, "."))
     }
   }
 }
@@ -92,6 +94,23 @@ test "wildcards within a name agree with a slow matcher, on characters of every 
     characters = pattern.char_list()
     for name in names {
       expect parsed.matches([name]) == name_matches_slowly(characters, name.char_list())
+    }
+  }
+}
+
+// Hides the escapes as B and D, divides at the dots that are left, and then puts these in for them.
+fn divide_slowly(text: Str, backslash: Str, dot: Str) -> List<Text> {
+  hidden = text.replace(`\\`, "B").replace(`\.`, "D")
+  hidden.split('.').map(name => name.replace("B", backslash).replace("D", dot))
+}
+
+test "dots and backslashes agree with a slow matcher, wherever they are in a pattern or a path" {
+  paths = all_names(["é", ".", `\`], 4).map(path => (path, divide_slowly(path, `\`, ".")))
+  for pattern in all_names(["é", ".", `\`, "*", "?"], 5) {
+    parsed = Pattern.new(pattern)
+    parts = divide_slowly(pattern, `\\`, `\.`)
+    for (path, names) in paths {
+      expect parsed.matches(split_path(path)) == matches_slowly(parts, names)
     }
   }
 }

@@ -4,7 +4,7 @@ import ./actions { Actions }
 import ./changes { Change }
 import ./conditions { Direction, ValueTest, Verdict, both }
 import ./errors { SetupError }
-import ./paths { Pattern, path_matches, split_path }
+import ./paths { Pattern, path_matches, path_names, pattern_names, split_path }
 import ./values { Order, are_same }
 
 // A rule matches a change that meets all of its conditions. Every rule that matches applies.
@@ -39,9 +39,9 @@ pub data Demand { action: Text, reason: Reason }
 
 // A rule with its patterns parsed.
 type Matcher { rule: Rule, path: Pattern, except: List<Pattern> }
-  claim @path.written == @rule.path.parts('.')
+  claim @path.written == pattern_names(@rule.path)
   claim @except.size == @rule.except.size
-    and every at, pattern in @except { pattern.written == @rule.except[at].parts('.') }
+    and every at, pattern in @except { pattern.written == pattern_names(@rule.except[at]) }
 
 fn Matcher.new(rule: Rule) -> Matcher {
   claim identical(result.rule, rule)
@@ -54,7 +54,7 @@ fn Matcher.new(rule: Rule) -> Matcher {
 }
 
 fn Matcher.judge(self, change: Change, names: [Str], kind: Str) -> Verdict {
-  proved require names == change.path.parts('.')
+  proved require names == path_names(change.path)
   claim (result is :yes) == rule_matches(@rule, change, kind, false)
   claim (result is not :no) == rule_matches(@rule, change, kind, true)
 

@@ -29,9 +29,10 @@ fn relies_on(world: World, dependent: Str, dependency: Str) -> Bool {
 fn path_matches(pattern: Str, path: Str) -> Bool {
   match pattern {
     "**" => true
-    "a.**" => path.starts_with("a")
+    "a.**" => path == "a" or path.starts_with("a.")
     "a.*" => path.starts_with("a.")
-    "*.x" => path.ends_with(".x")
+    "*.x" => path is "a.x" | "b.x" | `a\\.x`
+    `**.*\.x` => path is `a\.x` | `a.y\.x`
     else => pattern == path
   }
 }

@@ -8,8 +8,8 @@ import random { Rng }
 pub data World { policy: Policy, components: List<Component>, batch: List<Change> }
 
 const kinds: List<Text> = ["server", "Server", ""]
-const paths: List<Text> = ["a", "a.x", "a.y", "b.x"]
-const patterns: List<Text> = ["a", "a.x", "a.*", "a.**", "*.x", "**"]
+const paths: List<Text> = ["a", "a.x", "a.y", "b.x", `a\.x`, `a.y\.x`, `a\\.x`]
+const patterns: List<Text> = ["a", "a.x", "a.*", "a.**", "*.x", "**", `a\.x`, `**.*\.x`]
 
 // Most are close to another, or the same as another in some order.
 const values: List<Value> = [
