@@ -1,7 +1,6 @@
 # Notes
 
 ## Open questions about the spec
-- **Can a name have a dot in it,** as a host's does? No, every dot divides names, even after a `\`. So neither `hosts.*.port` nor `hosts.a\.com.port` matches `hosts.a.com.port`, and a broader rule may then hide the miss. The alternative is an escape in paths as well as patterns, or refusing a pattern that has `\.`.
 - **Is NaN to NaN a change?** Yes, to be cautious. A caller who passes every field, changed or not, gets an action for a NaN in every plan.
 - **Should a scale that lists a text twice be refused?** It's accepted, and the first place counts. Under `["l", "s", "m", "l"]`, "l" to "s" is `:up`, so a rule for shrinking misses it.
 
@@ -19,7 +18,7 @@
 - The limit is a ceiling on each action, and not a budget. Ten restarts fit wherever one does.
 - Every rule that matches a change applies. A narrow rule never weakens a broad one, unless the broad one lists that path under `except`.
 - A rule that can't compare its values is assumed to apply. It doesn't count as recognizing the change, so the default is planned too unless another rule does.
-- A batch that changes one field twice is refused.
+- A batch that changes one field twice is refused. If it spells the path in two ways, the error has the later spelling.
 - A split judges each change alone, even if two fields belong together.
 - Names, kinds, paths and texts are compared exactly, including their case.
 - Ints and floats are compared by exact value, so 2 to 2.0 is no change. NaN is neither below nor above any number, so a bound or a direction can't tell about it. A `:one_of` or a `:none_of` may list NaN, which stands for every NaN. 0.0 to -0.0 is no change.

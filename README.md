@@ -59,12 +59,17 @@ demo/main.stet is a slightly larger program.
 - `spreads` lists what each direct dependent needs afterward. Those may spread in turn, so an action that lists itself reaches every dependent. An action also spreads whatever the ones that it covers do.
 - A component's steps come after those of its dependencies, and in the order in which you declared the actions.
 
+## Paths
+A path is a field's names with dots between them. Read from the left, `\.` is a dot within a name and `\\` is one backslash, so the port of the host `a.com` is `hosts.a\.com.port`. Any other backslash stands for itself.
+
+Two paths with the same names are the same field, as `dirs.C:\tmp` and `dirs.C:\\tmp` are. Plans, deferred changes and errors keep each path as it was given.
+
 ## Rules
 A rule matches a change that meets all of its conditions, and **every rule that matches applies.** A change that none matches gets the policy's `default`. A rule with `needs: []` marks a change as harmless.
 
 | Field | Condition |
 |-|-|
-| `path` | A pattern over names with dots between them. `**` is any number of names, including none. Within a name, `*` is any run of characters, `?` is one, and `\` makes the next literal. A dot always divides names, even after a `\`. |
+| `path` | A pattern over names with dots between them. `**` is any number of names, including none. Within a name, `*` is any run of characters, `?` is one, and `\` makes the next literal, even a dot. A lone `\` at the end stands for itself. `*` and `?` see the name itself, so an escaped dot or backslash is one character. |
 | `except` | Patterns for paths to leave out. |
 | `kind` | The component has this `kind`. |
 | `before`, `after` | The old or new value is `:one_of(values)`, `:none_of(values)`, `:below(v)`, `:at_most(v)`, `:at_least(v)` or `:above(v)`. |

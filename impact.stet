@@ -16,7 +16,7 @@ import ./core/guarantees {
   does, has_dependencies_first, has_no_covered_step, is_called_for, is_in_order, is_kept_up, is_met,
   is_spread_by, passed_on_is_done,
 }
-import ./core/paths { path_names }
+import ./core/paths { path_names, split_path }
 import ./core/peaks { Peaks, leads_to }
 import ./core/plans
 import ./core/rules { Rules, is_demanded, rule_matches }
@@ -136,10 +136,23 @@ pub fn Planner.plan_within(self, batch: [Change], limit: Int) -> Split fails Bat
 fn Planner.check(self, batch: [Change]) fails BatchError {
   claim succeeds == @is_valid(batch)
 
-  var fields = Set<(Text, Text)>()
-  for change in batch {
+  var fields = Set<(Text, List<Text>)>()
+  for at, change in batch {
+    invariant @is_valid(batch[..at])
+    invariant every done in batch[..at] {
+      any field in fields {
+        field.0 == done.component and field.1 == path_names(done.path)
+      }
+    }
+
+    invariant every field in fields {
+      any done in batch[..at] {
+        field.0 == done.component and field.1 == path_names(done.path)
+      }
+    }
+
     if @components.get(change.component) is none { fail :unknown_component(change.component) }
-    if not fields.put((change.component, change.path)) {
+    if not fields.put((change.component, split_path(change.path))) {
       fail :changed_twice(change.component, change.path)
     }
   }

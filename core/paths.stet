@@ -4,11 +4,47 @@ part paths_proofs
 
 import glob
 
-// A path is a list of names with dots between them.
-pub fn split_path(path: Str) -> List<Str> {
+// A path is a list of names with dots between them. Within a name, `\.` is a dot and `\\` is one
+// backslash. Any other backslash stands for itself.
+pub fn split_path(path: Str) -> List<Text> {
   claim result == path_names(path)
 
-  path.split('.').list()
+  split_names(path, keeps_escapes: false)
+}
+
+// Divides a path or a pattern at each dot that isn't escaped.
+fn split_names(text: Str, keeps_escapes: Bool) -> List<Text> {
+  claim result == if keeps_escapes { pattern_names(text) } else { path_names(text) }
+
+  // So far, the current name is `name` and then `text[from..at]`.
+  var names = List<Text>(), name = "", from = 0, at = 0
+  while at < text.size {
+    invariant 0 <= from <= at <= text.size
+    invariant if keeps_escapes {
+      pattern_names(text) == names + read_pattern(name + text.bytes[from..at], text.bytes[at..])
+    } else {
+      path_names(text) == names + read_path(name + text.bytes[from..at], text.bytes[at..])
+    }
+
+    if text[at] == '.' {
+      names.push(name + text[from..at])
+      name = ""
+      at += 1
+      from = at
+    } else if text[at] == '\\' and text.get(at + 1) is some('.' | '\\') {
+      if not keeps_escapes {
+        name.add(text[from..at])
+        from = at + 1
+      }
+
+      at += 2
+    } else {
+      at += 1
+    }
+  }
+
+  names.push(name + text[from..])
+  names
 }
 
 // `written` has the names that `parts` was parsed from.
@@ -22,11 +58,12 @@ type Part = exact(Text) | wildcard(Text) | any_names
 const wildcard_characters = ascii_set(`*?\`)
 
 // Within one name, `*` matches any run of characters, `?` matches one, and a backslash makes the
-// next one literal.
+// next one literal, even a dot.
 pub fn Pattern.new(pattern: Str) -> Pattern {
   claim result.written == pattern_names(pattern)
 
-  Pattern { parts: split_path(pattern).map(part_of), written: proof_only(pattern.parts('.')) }
+  parts = split_names(pattern, keeps_escapes: true).map(name => part_of(name))
+  Pattern { parts, written: proof_only(pattern_names(pattern)) }
 }
 
 fn part_of(name: Str) -> Part {
@@ -37,7 +74,7 @@ fn part_of(name: Str) -> Part {
 }
 
 // Whether the pattern matches the whole of a path, which `split_path` has split.
-pub fn Pattern.matches(self, names: [Str]) -> Bool {
+pub fn Pattern.matches(self, names: [Text]) -> Bool {
   claim result == names_match(@written, 0, names, 0)
 
   // After a mismatch, the latest `**` takes one more name. Earlier ones never have to, so the work

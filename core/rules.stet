@@ -53,7 +53,7 @@ fn Matcher.new(rule: Rule) -> Matcher {
   }
 }
 
-fn Matcher.judge(self, change: Change, names: [Str], kind: Str) -> Verdict {
+fn Matcher.judge(self, change: Change, names: [Text], kind: Str) -> Verdict {
   proved require names == path_names(change.path)
   claim (result is :yes) == rule_matches(@rule, change, kind, false)
   claim (result is not :no) == rule_matches(@rule, change, kind, true)
