@@ -13,6 +13,7 @@
 6. The part of a batch that fits under a limit never needs an action over that limit, even on another component.
 7. A split loses no change, and holds one back only if it would break the limit.
 8. A component's steps come after those of all that it depends on, even through components that have no step.
+9. A path made from one or more names is read as exactly those names, whatever characters they have.
 
 ## Other rules
 - The limit is a ceiling on each action, and not a budget. Ten restarts fit wherever one does.

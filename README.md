@@ -53,6 +53,7 @@ demo/main.stet is a slightly larger program.
 | `planner.plan(batch)` | Returns the `changes` and the `steps`. Each step has a `component`, an `action`, its `disruption` and its `causes`. It fails with a `BatchError` for an unknown component, or a field that's changed twice. |
 | `planner.plan_within(batch, limit)` | Returns `now`, the plan for the changes that need no action over the limit on any component, and `deferred`, the other changes, each with the worst action that it needs. It judges each change alone, so it may apply a new certificate and defer its key. It fails as `plan` does. |
 | `plan.changes_behind(step_index)` | Returns the indexes in `plan.changes` of those that lead to a step: each needs something that the step does, directly or by what its own action spreads. |
+| `path_of(names)` | Makes a path from a list of names, escaping every dot and backslash. No names make the empty path. It leaves `*` and `?` alone, so in a pattern they'd still be wildcards. |
 
 ## Actions
 - `covers` lists the actions that this one makes unnecessary on the same component. It passes down a chain. Being more disruptive doesn't make one action cover another.
@@ -61,6 +62,8 @@ demo/main.stet is a slightly larger program.
 
 ## Paths
 A path is a field's names with dots between them. Read from the left, `\.` is a dot within a name and `\\` is one backslash, so the port of the host `a.com` is `hosts.a\.com.port`. Any other backslash stands for itself.
+
+Make a change's path with `path_of(["hosts", host, "port"])` whenever a name comes from your data.
 
 Two paths with the same names are the same field, as `dirs.C:\tmp` and `dirs.C:\\tmp` are. Plans, deferred changes and errors keep each path as it was given.
 
@@ -93,14 +96,16 @@ For every policy, set of components and batch, in the plans from both `plan` and
 - A component's steps come after those of all that it depends on, even through components that have no step. Among themselves, they're in the order in which you declared the actions.
 - Every cause is real, and every step's action is exactly what one of its causes needs.
 - The rules, the default, the kinds, the dependencies, the disruptions and what each action covers and spreads are those that you declared.
-- A batch is refused only for an unknown component or a field that's changed twice, and always for those.
+- A batch is refused only for an unknown component or a field that's changed twice, and always for those. A field is known by its names, however its path is spelled.
 
 And for `plan_within`:
 - It plans no step over the limit, and puts each change in exactly one of its two parts, in the batch's order.
 - It defers a change only if every plan that has that change has a step over the limit.
 - The action that it reports for a deferred change does come of that change, and the change would fit under that action's disruption.
 
-The claims are on `Planner.new`, `plan` and `plan_within` in impact.stet, and declarations.stet puts them together in terms of what you declared.
+A path that `path_of` makes from one or more names is read as exactly those names, whatever characters they have.
+
+The claims are on `Planner.new`, `plan`, `plan_within` and `path_of` in impact.stet, and declarations.stet puts them together in terms of what you declared.
 
 ### Where the proofs stop
 - They're about calls that return. It isn't proved that a call never panics or always ends, and the prover assumes that the claims' own calls of `Actions.spreads` and `Actions.disruption` return.
@@ -114,6 +119,7 @@ The claims are on `Planner.new`, `plan` and `plan_within` in impact.stet, and de
 - That `Planner.new` accepts good declarations and refuses bad ones, and which fault a `SetupError` or a `BatchError` names.
 - The order of components that don't depend on each other, and that a batch's order doesn't affect the steps'.
 - That a step lists no cause twice, and the order of its causes.
+- That `path_of` escapes even a backslash that could stand for itself.
 - `changes_behind`, the `policy_actions` that a plan carries for it, and printing.
 
 Besides examples, the tests compare plans and splits with a plain model on 2,000 and 500 random systems, and `Planner.new` with one on 2,000 random sets of declarations.

@@ -16,7 +16,7 @@ import ./core/guarantees {
   does, has_dependencies_first, has_no_covered_step, is_called_for, is_in_order, is_kept_up, is_met,
   is_spread_by, passed_on_is_done,
 }
-import ./core/paths { path_names, split_path }
+import ./core/paths { join_path, path_names, split_path }
 import ./core/peaks { Peaks, leads_to }
 import ./core/plans
 import ./core/rules { Rules, is_demanded, rule_matches }
@@ -131,6 +131,14 @@ pub fn Planner.plan_within(self, batch: [Change], limit: Int) -> Split fails Bat
   }
 
   Split { now, deferred }
+}
+
+// Makes a change's path from its names, escaping every dot and backslash. No names make the empty
+// path. It leaves `*` and `?` alone, so in a rule's pattern they'd still be wildcards.
+pub fn path_of(names: [Str]) -> Text {
+  claim if names.is_empty() { result == "" } else { path_names(result) == names }
+
+  join_path(names)
 }
 
 fn Planner.check(self, batch: [Change]) fails BatchError {

@@ -47,6 +47,22 @@ fn split_names(text: Str, keeps_escapes: Bool) -> List<Text> {
   names
 }
 
+// Undoes `split_path`.
+pub fn join_path(names: [Str]) -> Text {
+  claim if names.is_empty() { result == "" } else { path_names(result) == names }
+
+  spellings = names.map(name => escape(name))
+  proof if names.size > 0 { joined_names_read_back(names, spellings, []) }
+  spellings.join(".")
+}
+
+fn escape(name: Str) -> Text {
+  claim result == escaped(name)
+
+  proof replacing_escapes(name)
+  name.replace(`\`, `\\`).replace(".", `\.`)
+}
+
 // `written` has the names that `parts` was parsed from.
 pub type Pattern { parts: List<Part>, pub readonly written: ProofOnly<[[u8]]> }
   claim @parts.size == @written.size

@@ -114,3 +114,12 @@ test "dots and backslashes agree with a slow matcher, wherever they are in a pat
     }
   }
 }
+
+test "a path that's made from names is read as those names" {
+  short = all_names(["é", ".", `\`], 3)
+  for first in short {
+    for second in short {
+      expect split_path(join_path([first, second])) == [first, second]
+    }
+  }
+}

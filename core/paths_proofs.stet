@@ -1,4 +1,5 @@
-// Why `Pattern.matches` only ever has to go back to the latest `**`.
+// Why `Pattern.matches` only ever has to go back to the latest `**`, and why a path that
+// `join_path` makes is read as the same names.
 
 part of paths
 
@@ -69,4 +70,67 @@ proof fn too_few_names_left(pattern: [[u8]], names: [[u8]], from: Int, name_at: 
 
   other_parts_take_one_name(pattern, names, from, name_at, to)
   if name_at < names.size { too_few_names_left(pattern, names, from, name_at + 1, to) }
+}
+
+spec fn escaped(name: [u8]) -> [u8] {
+  if name.size == 0 { return [] }
+  if name[0] == '.' or name[0] == '\\' { return ['\\', name[0]] + escaped(name[1..]) }
+  [name[0]] + escaped(name[1..])
+}
+
+proof fn finding_one_byte(text: [u8], part: [u8]) {
+  require part.size == 1
+  claim text.find_bytes(part) == text.find(part[0])
+
+  prove every at, byte in text { appears_at(text, part, at) == (byte == part[0]) }
+}
+
+proof fn replace_goes_by_bytes(first: u8, rest: [u8], part: [u8], by: [u8]) {
+  require part.size == 1
+  claim ([first] + rest).replace(part, by)
+    == (if first == part[0] { by } else { [first] }) + rest.replace(part, by)
+
+  finding_one_byte([first] + rest, part)
+  finding_one_byte(rest, part)
+  if first != part[0] and rest.find(part[0]) is some(at) {
+    prove ([first] + rest).find(part[0]) == at + 1
+    prove ([first] + rest)[at + 2..] == rest[at + 1..]
+  }
+}
+
+proof fn replacing_escapes(name: [u8]) {
+  decreases name.size
+  claim name.replace(`\`, `\\`).replace(".", `\.`) == escaped(name)
+
+  if name.size > 0 {
+    spec rest = name[1..].replace(`\`, `\\`)
+    prove name == [name[0]] + name[1..]
+    replacing_escapes(name[1..])
+    replace_goes_by_bytes(name[0], name[1..], `\`, `\\`)
+    replace_goes_by_bytes(name[0], rest, ".", `\.`)
+    replace_goes_by_bytes('\\', [name[0]] + rest, ".", `\.`)
+  }
+}
+
+// Nothing that follows an escaped name can change how it's read.
+proof fn escaped_name_reads_back(done: [u8], name: [u8], rest: [u8]) {
+  decreases name.size
+  claim read_path(done, escaped(name) + rest) == read_path(done + name, rest)
+
+  if name.size > 0 { escaped_name_reads_back(done + [name[0]], name[1..], rest) }
+}
+
+proof fn joined_names_read_back(names: [[u8]], spellings: [[u8]], rest: [u8]) {
+  require names.size > 0, spellings.size == names.size
+  require every at, name in names { spellings[at] == escaped(name) }
+  decreases names.size
+
+  spec last = names.size - 1
+
+  claim read_path([], spellings.join(".") + rest) == names[..last] + read_path(names[last], rest)
+
+  escaped_name_reads_back([], names[last], rest)
+  if last > 0 {
+    joined_names_read_back(names[..last], spellings[..last], ['.'] + spellings[last] + rest)
+  }
 }

@@ -1,6 +1,6 @@
 // Names that have dots and backslashes in them.
 
-import impact { BatchError, Cause, Rule }
+import impact { BatchError, Cause, Rule, path_of }
 import ./shop { change, lone_db, outline, shop }
 
 fn by_default(index: Size) -> Cause { Cause { needs: "restart", origin: :change(index, :default) } }
@@ -68,4 +68,12 @@ test "a field is changed twice however its paths are spelled" {
 test "a name with a dot in it isn't the same field as two names" {
   plan = lone_db([]).plan([change("db", "a.b"), change("db", `a\.b`)])
   expect outline(plan) == ["restart db"] and plan.steps[0].causes == [by_default(0), by_default(1)]
+}
+
+test "a path is made from names by escaping every dot and backslash, and nothing else" {
+  expect path_of(["hosts", "a.com", "port"]) == `hosts.a\.com.port`
+  expect path_of([`a\`, "b"]) == `a\\.b`
+  expect path_of(["*"]) == "*"
+  expect path_of([`C:\tmp`, "", `\.é?`]) == `C:\\tmp..\\\.é?`
+  expect path_of([]) == "" and path_of([""]) == "" and path_of(["", ""]) == "."
 }
