@@ -1,9 +1,9 @@
 // The claims on `Planner.new` only say what it builds. These test which declarations it accepts,
 // and how it orders components, against a plain model.
 
-import impact { Action, Component, Planner, Policy, SetupError }
+import impact { Action, Component, Planner, Policy, Rule, SetupError }
 import random { Rng }
-import ./shop { change }
+import ./shop { change, lone_db }
 
 // A name, and those that it covers or depends on.
 data Node { name: Text, links: List<Text> }
@@ -113,4 +113,25 @@ test "components keep their order unless they have a fault, and then the refusal
     some(:dependency_cycle(names)) => expect is_cycle(nodes, names)
     some(other) => panic("{other}")
   }
+}
+
+fn scale_refusal(scale: List<Text>) -> Text? {
+  rules = [
+    Rule { name: "all", path: "**", needs: ["reload"] },
+    Rule {
+      name: "class",
+      path: "class",
+      order: :scale(scale),
+      direction: :down,
+      needs: ["replace"],
+    },
+  ]
+
+  _ = lone_db(rules) catch e { return "{e}" }
+  none
+}
+
+test "a scale that lists a text twice is refused" {
+  expect scale_refusal(["l", "s", "m", "l"]) == `the rule class has a scale that lists "l" twice`
+  expect scale_refusal(["l", "L"]) is none
 }
