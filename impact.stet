@@ -64,6 +64,9 @@ pub type Planner { actions: Actions, rules: Rules, components: Components, peaks
 
 pub fn Planner.new(policy: Policy, declared: [Component]) -> Planner fails SetupError {
   claim if succeeds { result.is_built_from(policy, declared) }
+  claim if succeeds {
+    every rule in policy.rules { rule.order.lists_nothing_twice() }
+  }
 
   known = Actions.new(policy.actions)
   matchers = Rules.new(policy.rules, policy.default, known)

@@ -133,3 +133,20 @@ internal spec fn ValueTest.has_unordered_bound(self, order: Order) -> Bool {
   self is :below(bound) | :at_most(bound) | :at_least(bound) | :above(bound)
     and not order.has_place_for(bound, bound)
 }
+
+// Going back along a scale is always a decrease, and never growth, whichever places are compared.
+pub proof fn shrinking_is_not_growth(
+  order: Order,
+  before: Value,
+  after: Value,
+  from: Size,
+  to: Size,
+) {
+  require order.lists_nothing_twice()
+  require order is :scale(names)
+    and to < from < names.size
+    and before == :text(names[from])
+    and after == :text(names[to])
+  claim Direction.down.judge(before, after, order) is :yes
+  claim Direction.up.judge(before, after, order) is :no
+}

@@ -174,4 +174,5 @@ spec fn Rule.is_usable(self, actions: Actions) -> Bool {
   (every name in @needs { actions.has(name) })
     and not @before.has_unordered_bound(@order)
     and not @after.has_unordered_bound(@order)
+    and @order.lists_nothing_twice()
 }

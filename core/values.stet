@@ -164,3 +164,8 @@ internal spec fn Order.has_greater(self, a: Value, b: Value) -> Bool {
 internal spec fn Order.has_place_for(self, a: Value, b: Value) -> Bool {
   @has_less(a, b) or @has_equal(a, b) or @has_greater(a, b)
 }
+
+pub spec fn Order.lists_nothing_twice(self) -> Bool {
+  :scale(names) = self else return true
+  every at, name in names { not names[..at].has(name) }
+}
