@@ -2,7 +2,6 @@
 
 ## Open questions about the spec
 - **Is NaN to NaN a change?** Yes, to be cautious. A caller who passes every field, changed or not, gets an action for a NaN in every plan.
-- **Should a scale that lists a text twice be refused?** It's accepted, and the first place counts. Under `["l", "s", "m", "l"]`, "l" to "s" is `:up`, so a rule for shrinking misses it.
 
 ## Rules that must always hold
 1. Every change gets an action at least as strong as each of its rules demands.
@@ -14,6 +13,7 @@
 7. A split loses no change, and holds one back only if it would break the limit.
 8. A component's steps come after those of all that it depends on, even through components that have no step.
 9. A path made from one or more names is read as exactly those names, whatever characters they have.
+10. No accepted policy has a scale that lists a text twice.
 
 ## Other rules
 - The limit is a ceiling on each action, and not a budget. Ten restarts fit wherever one does.
@@ -24,6 +24,7 @@
 - Names, kinds, paths and texts are compared exactly, including their case.
 - Ints and floats are compared by exact value, so 2 to 2.0 is no change. NaN is neither below nor above any number, so a bound or a direction can't tell about it. A `:one_of` or a `:none_of` may list NaN, which stands for every NaN. 0.0 to -0.0 is no change.
 - An absent value is neither below nor above anything, so adding or removing a field is neither `:up` nor `:down`.
+- If a scale repeats several texts, the error names the first to come a second time.
 - A rule's pattern has to match the whole path. `disk` doesn't match `disk.size`, nor `disk.size` a change to `disk`.
 - A rule may name a kind that no component has, so that one policy can serve several systems.
 - A rule with `kind: ""` is only for components that have no kind. A rule for every kind leaves `kind` out.

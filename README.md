@@ -49,7 +49,7 @@ demo/main.stet is a slightly larger program.
 ## Calls
 | Call | What it does |
 |-|-|
-| `Planner.new(policy, components)` | Checks the declarations. It fails with a `SetupError` for a repeated or unknown name, a cycle of covers or dependencies, an action that's less disruptive than one it covers, or a bound that can't be compared. |
+| `Planner.new(policy, components)` | Checks the declarations. It fails with a `SetupError` for a repeated or unknown name, a cycle of covers or dependencies, an action that's less disruptive than one it covers, a bound that can't be compared, or a scale that lists a text twice. |
 | `planner.plan(batch)` | Returns the `changes` and the `steps`. Each step has a `component`, an `action`, its `disruption` and its `causes`. It fails with a `BatchError` for an unknown component, or a field that's changed twice. |
 | `planner.plan_within(batch, limit)` | Returns `now`, the plan for the changes that need no action over the limit on any component, and `deferred`, the other changes, each with the worst action that it needs. It judges each change alone, so it may apply a new certificate and defer its key. It fails as `plan` does. |
 | `plan.changes_behind(step_index)` | Returns the indexes in `plan.changes` of those that lead to a step: each needs something that the step does, directly or by what its own action spreads. |
@@ -102,6 +102,8 @@ And for `plan_within`:
 - It plans no step over the limit, and puts each change in exactly one of its two parts, in the batch's order.
 - It defers a change only if every plan that has that change has a step over the limit.
 - The action that it reports for a deferred change does come of that change, and the change would fit under that action's disruption.
+
+No accepted policy has a scale that lists a text twice, so going back along a scale is always `:down` and never `:up`.
 
 A path that `path_of` makes from one or more names is read as exactly those names, whatever characters they have.
 

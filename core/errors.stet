@@ -11,6 +11,8 @@ pub type SetupError =
   | covers_more_disruptive(action: Text, covered: Text)
   // The rule of this name has a bound that its order can't compare with any value.
   | unordered_bound(Text)
+  // The rule's scale lists this text twice, so a decrease could pass for an increase.
+  | duplicate_in_scale(rule: Text, text: Text)
   | duplicate_component(Text)
   | unknown_component(Text)
   // Each of these components depends on the next, and the last on the first, so none can go first.
@@ -25,6 +27,7 @@ pub SetupError is Shown {
       :covers_more_disruptive(action, covered) =>
         "{action} covers {covered}, so its disruption can't be lower"
       :unordered_bound(rule) => "the rule {rule} has a bound that its order can't compare"
+      :duplicate_in_scale(rule, text) => "the rule {rule} has a scale that lists \"{text}\" twice"
       :duplicate_component(name) => "the component {name} is declared twice"
       :unknown_component(name) => "no component is named {name}"
       :dependency_cycle(names) =>

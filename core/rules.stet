@@ -98,6 +98,10 @@ pub fn Rules.new(rules: [Rule], default: Str, actions: Actions) -> Rules {
     if not rule.before.suits(rule.order) or not rule.after.suits(rule.order) {
       fail SetupError.unordered_bound(rule.name)
     }
+
+    if rule.order.repeated_text() is some(text) {
+      fail SetupError.duplicate_in_scale(rule.name, text)
+    }
   }
 
   Rules { matchers: rules.map(rule => Matcher.new(rule)), default }

@@ -33,7 +33,7 @@ pub type Comparison = less | equal | greater
 pub type Order =
   // Ints and floats by their size. Nothing else can be compared.
   | numbers
-  // These texts, from the least to the greatest. Nothing else can be compared.
+  // These texts, each listed once, from the least to the greatest. Nothing else can be compared.
   | scale(List<Text>)
   // Your own function, for versions or sizes with units. It returns none if it can't tell, and it's
   // never given an absent value.
@@ -52,6 +52,20 @@ pub fn Order.compare(self, a: Value, b: Value) -> Comparison? {
     :scale(names) => compare_ints(try rank(names, a), try rank(names, b))
     :custom(compare) => compare(a, b)
   }
+}
+
+// The first text that a scale lists for a second time. It would be both below and above the texts
+// between its two places.
+internal fn Order.repeated_text(self) -> Text? {
+  claim (result is none) == @lists_nothing_twice()
+
+  :scale(names) = self else return none
+  var seen = Set<Text>()
+  for name in names {
+    if not seen.put(name) { return name }
+  }
+
+  none
 }
 
 fn rank(names: [Text], value: Value) -> Int? {

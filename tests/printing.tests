@@ -80,4 +80,5 @@ test "no name, path or value can start a line or steer a terminal" (start: Text,
   expect is_safe("{planner.plan_within(batch, 0).deferred[0]}")
   expect is_safe("{BatchError.changed_twice(odd, odd)}")
   expect is_safe("{SetupError.dependency_cycle([odd])}")
+  expect is_safe("{SetupError.duplicate_in_scale(odd, odd)}")
 }

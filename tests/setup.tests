@@ -1,7 +1,7 @@
 // The claims on `Planner.new` only say what it builds. These test which declarations it accepts,
 // and how it orders components, against a plain model.
 
-import impact { Action, Component, Planner, Policy, Rule, SetupError }
+import impact { Action, Component, Order, Planner, Policy, Rule, SetupError }
 import random { Rng }
 import ./shop { change, lone_db }
 
@@ -134,4 +134,19 @@ fn scale_refusal(scale: List<Text>) -> Text? {
 test "a scale that lists a text twice is refused" {
   expect scale_refusal(["l", "s", "m", "l"]) == `the rule class has a scale that lists "l" twice`
   expect scale_refusal(["l", "L"]) is none
+}
+
+test "the refusal names the rule and the first text to repeat, even if nothing uses the scale" {
+  (scale, repeated) = each(
+    (Order.scale(["l", "s", "m", "l"]), "l"),
+    (Order.scale(["s", "m", "m", "s"]), "m"),
+    (Order.scale(["", ""]), ""),
+  )
+
+  rules = [
+    Rule { name: "size", path: "size", order: :scale(["s", "m", "l"]), needs: [] },
+    Rule { name: "class", path: "class", order: scale, needs: [] },
+  ]
+
+  expect lone_db(rules) fails :duplicate_in_scale("class", repeated)
 }
