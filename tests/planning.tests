@@ -1,5 +1,5 @@
-import impact { Cause, Change, Step, Value }
-import ./shop { change, outline, shop }
+import impact { Cause, Change, Rule, Step, Value }
+import ./shop { change, lone_db, outline, shop }
 
 test "a color needs a repaint, and a smaller disk a replacement" {
   expect outline(shop().plan([change("web", "theme.color")])) == ["repaint web"]
@@ -21,6 +21,46 @@ test "the slightest change is planned" {
 
   slight = Change { component: "web", path: "memory", before, after }
   expect outline(shop().plan([slight])) == ["restart web"]
+}
+
+fn falling_ratio() -> Rule {
+  Rule { name: "falls", path: "ratio", direction: :down, needs: ["reload"] }
+}
+
+test "a field that stays NaN needs nothing, whichever NaNs they are" {
+  nans = [0.0 / 0.0, F64.from_bits(0x7ff0_0000_0000_0001), F64.from_bits(0xfff8_0000_0000_0002)]
+  same = Change {
+    component: "db",
+    path: "ratio",
+    before: :float(each(nans)),
+    after: :float(each(nans)),
+  }
+
+  planner = if each(true, false) { lone_db([falling_ratio()]) } else { lone_db([]) }
+  expect planner.plan([same]).steps == []
+
+  split = planner.plan_within([same], 0)
+  expect split.now.changes.size == 1 and split.now.steps == [] and split.deferred == []
+}
+
+test "a change to or from NaN is a change that can't be compared" {
+  nan = Value.float(0.0 / 0.0)
+  (before, after) = each((nan, Value.int(1)), (Value.int(1), nan))
+  causes = [
+    Cause { needs: "reload", origin: :change(0, :possible_rule("falls")) },
+    Cause { needs: "restart", origin: :change(0, :default) },
+  ]
+
+  plan = lone_db([falling_ratio()]).plan([Change { component: "db", path: "ratio", before, after }])
+  expect plan.steps == [Step { component: "db", action: "restart", disruption: 2, causes }]
+}
+
+test "NaN is refused as a bound" {
+  nan = Value.float(0.0 / 0.0)
+  expect lone_db([Rule { ..falling_ratio(), before: :at_most(nan) }]) fails :unordered_bound(
+    "falls"
+  )
+  expect lone_db([Rule { ..falling_ratio(), after: :above(nan) }]) fails :unordered_bound("falls")
 }
 
 test "a stronger action takes over the causes of those that it covers" {
