@@ -92,6 +92,20 @@ pub proof fn steps_are_as_declared(
   }
 }
 
+// A field whose value stays exactly as it was is no step's cause, whatever "the same" means.
+pub proof fn unchanged_fields_cause_nothing(planner: Planner, plan: Plan, at: Size) {
+  require planner.is_sound(plan)
+  require at < plan.changes.size, identical(plan.changes[at].before, plan.changes[at].after)
+  claim every step in plan.steps {
+    every cause in step.causes { not (cause.origin is :change(index, _) and index == at) }
+  }
+}
+
+pub proof fn unchanged_fields_never_wait(planner: Planner, deferred: Deferred, limit: Int) {
+  require planner.is_held_back(deferred, limit)
+  claim not identical(deferred.change.before, deferred.change.after)
+}
+
 // No change waits for nothing: any plan that has a deferred change has a step over the limit. That
 // step does the job of the peak that was reported.
 pub proof fn deferring_was_needed(

@@ -21,6 +21,7 @@ pub Value is Shown {
 // Like `==`, except that numbers are compared by their exact values, so 2 is the same as 2.0.
 pub fn Value.is_same_as(self, other: Value) -> Bool {
   claim result == are_same(self, other)
+  claim if identical(self, other) { result }
 
   self == other or compare_numbers(self, other) == :equal
 }

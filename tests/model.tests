@@ -40,12 +40,26 @@ fn path_matches(pattern: Str, path: Str) -> Bool {
 fn number(value: Value) -> F64? {
   match value {
     :int(n) => F64(n)
-    :float(x) => x
+    :float(x) if not x.is_nan() => x
     else => none
   }
 }
 
-fn is_same(a: Value, b: Value) -> Bool { a == b or (number(a) is some(x) and number(b) == x) }
+fn is_same(a: Value, b: Value) -> Bool {
+  if a is :float(x) and b is :float(y) and x.is_nan() and y.is_nan() { return true }
+  a == b or (number(a) is some(x) and number(b) == x)
+}
+
+// Lets `==` compare changes that hold a NaN, by going by each float's bits.
+fn exactly(changes: [Change]) -> List<(Text, Text, (Value?, u64), (Value?, u64))> {
+  changes.map(
+    change => (change.component, change.path, by_bits(change.before), by_bits(change.after))
+  )
+}
+
+fn by_bits(value: Value) -> (Value?, u64) {
+  if value is :float(x) { (none, x.bits()) } else { (value, 0) }
+}
 
 // Where a value stands in an order. The only custom order in these worlds goes by a text's length.
 fn place(order: Order, value: Value) -> F64? {
@@ -215,7 +229,7 @@ test "a plan has the model's steps and causes, in a valid order" {
   world = random_world(each(0..2000))
   planner = Planner.new(world.policy, world.components)
   plan = planner.plan(world.batch)
-  expect plan.changes == world.batch
+  expect exactly(plan.changes) == exactly(world.batch)
   check_plan(world, plan)
 
   backward = planner.plan(world.batch.reversed())
@@ -256,8 +270,10 @@ test "a change is held back exactly when it would break the limit" {
   expect split.now.steps.all(step => step.disruption <= limit)
 
   too_much = world.batch.filter(change => worst(world, [change]) is some(n) and n > limit)
-  expect split.deferred.map(deferred => deferred.change) == too_much
-  expect split.now.changes == world.batch.filter(change => not too_much.has(change))
+  held_back = exactly(too_much)
+  expect exactly(split.deferred.map(deferred => deferred.change)) == held_back
+  expect exactly(split.now.changes)
+    == exactly(world.batch).filter(change => not held_back.has(change))
 
   for deferred in split.deferred {
     peak = deferred.peak

@@ -19,6 +19,7 @@ const values: List<Value> = [
   :float(2.0),
   :float(2.0000001),
   :int(3),
+  :float(0.0 / 0.0),
   :bool(true),
   :text("auto"),
   :text("Auto"),
