@@ -1,8 +1,5 @@
 # Notes
 
-## Open questions about the spec
-- **Is NaN to NaN a change?** Yes, to be cautious. A caller who passes every field, changed or not, gets an action for a NaN in every plan.
-
 ## Rules that must always hold
 1. Every change gets an action at least as strong as each of its rules demands.
 2. A change that no rule recognizes gets the cautious default.
@@ -14,6 +11,7 @@
 8. A component's steps come after those of all that it depends on, even through components that have no step.
 9. A path made from one or more names is read as exactly those names, whatever characters they have.
 10. No accepted policy has a scale that lists a text twice.
+11. A field whose value stays exactly as it was never causes a step, and is never deferred.
 
 ## Other rules
 - The limit is a ceiling on each action, and not a budget. Ten restarts fit wherever one does.
@@ -22,7 +20,7 @@
 - A batch that changes one field twice is refused. If it spells the path in two ways, the error has the later spelling.
 - A split judges each change alone, even if two fields belong together.
 - Names, kinds, paths and texts are compared exactly, including their case.
-- Ints and floats are compared by exact value, so 2 to 2.0 is no change. NaN is neither below nor above any number, so a bound or a direction can't tell about it. A `:one_of` or a `:none_of` may list NaN, which stands for every NaN. 0.0 to -0.0 is no change.
+- Ints and floats are compared by exact value, so 2 to 2.0 is no change. NaN is neither below nor above any number, so a bound or a direction can't tell about it, and it's refused as a bound under `:numbers`. A `:one_of` or a `:none_of` may list NaN, which stands for every NaN. 0.0 to -0.0 is no change, and nor is NaN to NaN.
 - An absent value is neither below nor above anything, so adding or removing a field is neither `:up` nor `:down`.
 - If a scale repeats several texts, the error names the first to come a second time.
 - A rule's pattern has to match the whole path. `disk` doesn't match `disk.size`, nor `disk.size` a change to `disk`.

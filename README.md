@@ -83,13 +83,14 @@ A value is `:int`, `:float`, `:text`, `:bool` or `:absent`. Give each item of a 
 
 - If a rule depends on values that it can't compare, such as `"1TB"` and `"5GB"` under `:numbers`, its actions are planned anyway, and their cause says so. So is the default, unless another rule matches.
 - Adding or removing a field is neither `:up` nor `:down`. If removing `disk.size` is as bad as shrinking it, write a `:removed` rule too.
-- A change whose two values are the same needs nothing. A plan holds and prints its values, so for a secret pass something that differs when it does, such as its version number, and not `"***"`.
+- A change whose two values are the same needs nothing. That includes NaN to NaN, whichever NaNs they are. A plan holds and prints its values, so for a secret pass something that differs when it does, such as its version number, and not `"***"`.
 
 ## What's proved
 For every policy, set of components and batch, in the plans from both `plan` and `plan_within`:
 - Each change has a step on its component that's at least as strong as each of its matching rules demands. Every such step lists it as a cause.
 - A change that no rule surely matches gets the default in the same way, unless its values are the same.
-- A change is passed over as no change only if its two values are exactly the same. Case counts, and so does the last bit of a float.
+- A change is passed over as no change only if its two values are exactly the same. Case counts, and so does the last bit of a float, except that all NaNs are one value.
+- A field whose value stays exactly as it was never causes a step, and is never deferred.
 - Whether a rule matches is as the table above says, for its path, exceptions, kind, values and direction, under its own order.
 - No component gets an action twice, or alongside one that covers it.
 - Whatever a step spreads is covered on every direct dependent.

@@ -46,10 +46,7 @@ internal fn ValueTest.judge(self, value: Value, order: Order) -> Verdict {
   }
 }
 
-// NaN isn't the same as itself, but a rule that lists it can only mean to match it.
-fn is_listed(value: Value, listed: [Value]) -> Bool {
-  listed.any(each => each.is_same_as(value) or (each.is_nan() and value.is_nan()))
-}
+fn is_listed(value: Value, listed: [Value]) -> Bool { listed.any(each => each.is_same_as(value)) }
 
 // False if the test has a bound that the order can't compare with anything, even itself.
 internal fn ValueTest.suits(self, order: Order) -> Bool {
@@ -90,8 +87,8 @@ fn compares_as(a: Value, b: Value, order: Order, wanted: [Comparison]) -> Verdic
 internal spec fn ValueTest.is_met(self, value: Value, order: Order, if_unknown: Bool) -> Bool {
   match self {
     :any => true
-    :one_of(listed) => any each in listed { stands_for(each, value) }
-    :none_of(listed) => every each in listed { not stands_for(each, value) }
+    :one_of(listed) => any each in listed { are_same(each, value) }
+    :none_of(listed) => every each in listed { not are_same(each, value) }
     :below(bound) =>
       order.has_less(value, bound) or (if_unknown and is_unknown(order, value, bound))
     :at_most(bound) => order.has_less(value, bound)
@@ -119,10 +116,6 @@ internal spec fn Direction.is_met(
     :added => before is :absent and after is not :absent
     :removed => before is not :absent and after is :absent
   }
-}
-
-spec fn stands_for(listed: Value, value: Value) -> Bool {
-  are_same(listed, value) or identical(listed, value)
 }
 
 spec fn is_unknown(order: Order, a: Value, b: Value) -> Bool {

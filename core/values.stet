@@ -18,15 +18,16 @@ pub Value is Shown {
   }
 }
 
-// Like `==`, except that numbers are compared by their exact values, so 2 is the same as 2.0.
+// Like `==`, except that numbers are compared by their exact values, so 2 is the same as 2.0, and
+// that every NaN is the same as every other.
 pub fn Value.is_same_as(self, other: Value) -> Bool {
   claim result == are_same(self, other)
   claim if identical(self, other) { result }
 
-  self == other or compare_numbers(self, other) == :equal
+  self == other or compare_numbers(self, other) == :equal or (@is_nan() and other.is_nan())
 }
 
-internal fn Value.is_nan(self) -> Bool { self is :float(number) and number.is_nan() }
+fn Value.is_nan(self) -> Bool { self is :float(number) and number.is_nan() }
 
 pub type Comparison = less | equal | greater
 
@@ -110,7 +111,7 @@ pub spec fn are_same(a: Value, b: Value) -> Bool {
     :absent => b is :absent
     :bool(x) => b is :bool(y) and x == y
     :text(x) => b is :text(y) and x == y
-    :int(_) | :float(_) => are_equal_numbers(a, b)
+    :int(_) | :float(_) => are_equal_numbers(a, b) or identical(a, b)  // All NaNs are identical.
   }
 }
 

@@ -42,7 +42,7 @@ test "a custom order is asked about every value that's present" {
 expect Value.int(2).is_same_as(:float(2.0)) and Value.text("a").is_same_as(:text("a"))
 expect Value.float(0.0).is_same_as(:float(-0.0))
 expect not Value.int(2).is_same_as(:text("2")) and not Value.absent.is_same_as(:text(""))
-expect not Value.float(0.0 / 0.0).is_same_as(:float(0.0 / 0.0))
+expect Value.float(0.0 / 0.0).is_same_as(:float(0.0 / 0.0))
 expect "{Value.text("a\nb")} {Value.absent} {Value.float(1.5)}" == `"a\nb" (absent) 1.5`
 
 test "values that are nearly the same are different" {

@@ -16,7 +16,7 @@ test "the slightest change is planned" {
   (before, after) = each(
     (Value.text("Prod"), Value.text("prod")),
     (Value.float(0.0000001), Value.float(0.0000005)),
-    (Value.float(0.0 / 0.0), Value.float(0.0 / 0.0)),
+    (Value.float(0.0 / 0.0), Value.float(F64.infinity())),
   )
 
   slight = Change { component: "web", path: "memory", before, after }
