@@ -150,6 +150,8 @@ fn Planner.check(self, batch: [Change]) fails BatchError {
   var fields = Set<(Text, List<Text>)>()
   for at, change in batch {
     invariant @is_valid(batch[..at])
+
+    // The set has the fields of the changes so far, and no others.
     invariant every done in batch[..at] {
       any field in fields {
         field.0 == done.component and field.1 == path_names(done.path)

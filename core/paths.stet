@@ -19,7 +19,7 @@ fn split_names(text: Str, keeps_escapes: Bool) -> List<Text> {
   // So far, the current name is `name` and then `text[from..at]`.
   var names = List<Text>(), name = "", from = 0, at = 0
   while at < text.size {
-    invariant 0 <= from <= at <= text.size
+    // Reading on from here gives the names that are still to come.
     invariant if keeps_escapes {
       pattern_names(text) == names + read_pattern(name + text.bytes[from..at], text.bytes[at..])
     } else {

@@ -81,8 +81,6 @@ spec fn escaped(name: [u8]) -> [u8] {
 proof fn finding_one_byte(text: [u8], part: [u8]) {
   require part.size == 1
   claim text.find_bytes(part) == text.find(part[0])
-
-  prove every at, byte in text { appears_at(text, part, at) == (byte == part[0]) }
 }
 
 proof fn replace_goes_by_bytes(first: u8, rest: [u8], part: [u8], by: [u8]) {
@@ -91,11 +89,6 @@ proof fn replace_goes_by_bytes(first: u8, rest: [u8], part: [u8], by: [u8]) {
     == (if first == part[0] { by } else { [first] }) + rest.replace(part, by)
 
   finding_one_byte([first] + rest, part)
-  finding_one_byte(rest, part)
-  if first != part[0] and rest.find(part[0]) is some(at) {
-    prove ([first] + rest).find(part[0]) == at + 1
-    prove ([first] + rest)[at + 2..] == rest[at + 1..]
-  }
 }
 
 proof fn replacing_escapes(name: [u8]) {
@@ -104,10 +97,8 @@ proof fn replacing_escapes(name: [u8]) {
 
   if name.size > 0 {
     spec rest = name[1..].replace(`\`, `\\`)
-    prove name == [name[0]] + name[1..]
     replacing_escapes(name[1..])
     replace_goes_by_bytes(name[0], name[1..], `\`, `\\`)
-    replace_goes_by_bytes(name[0], rest, ".", `\.`)
     replace_goes_by_bytes('\\', [name[0]] + rest, ".", `\.`)
   }
 }
