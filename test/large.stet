@@ -1,5 +1,5 @@
 // Plans a large batch on a long chain of components, and prints how long each call takes.
-import impact { Action, Change, Component, Planner, Policy, Rule }
+import impact { Action, Change, Component, Order, Planner, Policy, Rule, path_of }
 
 const component_count = 50_000
 const rule_count = 500
@@ -52,6 +52,20 @@ fn check(is_right: Bool, about: Str) {
   if not is_right { fail WrongAnswer { about } }
 }
 
+fn check_long_path_and_scale() {
+  scale = Order.scale(List.filled_by(500_000, n => "class {n}"))
+  rule = Rule { name: "ports", path: "hosts.*.port", order: scale, needs: ["rebuild"] }
+  planner = timed("Planner.new with a long scale", () => {
+    Planner.new(Policy { ..policy(), rules: [rule] }, [Component { name: "db" }])
+  })
+
+  host = `a.\`.repeat(2_000_000)
+  path = timed("path_of a long name", () => path_of(["hosts", host, "port"]))
+  change = Change { component: "db", path, before: :int(1), after: :int(2) }
+  plan = timed("plan of a long path", () => planner.plan([change]))
+  check(plan.steps.map(step => step.action) == ["rebuild"], "the plan of a long path")
+}
+
 fn main() {
   declared = components()
   changes = batch()
@@ -70,4 +84,6 @@ fn main() {
 
   single = timed("plan of one change", () => planner.plan(changes[..1]))
   check(single.steps.size == 1, "the plan of one change")
+
+  check_long_path_and_scale()
 }
