@@ -7,25 +7,29 @@
 4. When an action spreads, every dependent component gets what it needs, and gets it afterward.
 5. Nothing is done without a cause, and the plan gives every cause.
 6. The part of a batch that fits under a limit never needs an action over that limit, even on another component.
-7. A split loses no change, and holds one back only if it would break the limit.
+7. A split loses no change, and holds one back only if something in its group would break the limit.
 8. A component's steps come after those of all that it depends on, even through components that have no step.
 9. A path made from one or more names is read as exactly those names, whatever characters they have.
 10. No accepted policy has a scale that lists a text twice.
 11. A field whose value stays exactly as it was never causes a step, and is never deferred.
+12. Tied changes are always on the same side of a split.
+13. In the same batch, a deferred change would go now under the disruption reported for it, and under no lower limit.
 
 ## Other rules
 - The limit is a ceiling on each action, and not a budget. Ten restarts fit wherever one does.
 - Every rule that matches a change applies. A narrow rule never weakens a broad one, unless the broad one lists that path under `except`.
 - A rule that can't compare its values is assumed to apply. It doesn't count as recognizing the change, so the default is planned too unless another rule does.
 - A batch that changes one field twice is refused. If it spells the path in two ways, the error has the later spelling.
-- A split judges each change alone, even if two fields belong together.
+- No change is tied to itself, so a link that selects only one change of a group isn't named for it, even if several members select that change. A link is named even if other links already join all that it ties.
+- A link that reaches dependents never ties two changes on one component, or two that only later members select. They can still be in one group, through a change that both are tied to.
+- Links are checked after all other declarations, in their order. Of one link's faults, the error is for the first of these: a repeated name, too few members, a negative count, an undeclared component.
 - Names, kinds, paths and texts are compared exactly, including their case.
 - Ints and floats are compared by exact value, so 2 to 2.0 is no change. NaN is neither below nor above any number, so a bound or a direction can't tell about it, and it's refused as a bound under `:numbers`. A `:one_of` or a `:none_of` may list NaN, which stands for every NaN. 0.0 to -0.0 is no change, and nor is NaN to NaN.
 - An absent value is neither below nor above anything, so adding or removing a field is neither `:up` nor `:down`.
 - If a scale repeats several texts, the error names the first to come a second time.
 - A rule's pattern has to match the whole path. `disk` doesn't match `disk.size`, nor `disk.size` a change to `disk`.
 - A rule may name a kind that no component has, so that one policy can serve several systems.
-- A rule with `kind: ""` is only for components that have no kind. A rule for every kind leaves `kind` out.
+- A rule or a link's member with `kind: ""` is only for components that have no kind. One for every kind leaves `kind` out.
 - Components keep their declared order, except that a dependency is brought forward. A batch's order never affects the order of the steps.
 - If two steps on a component both cover what a cause needs, both list it.
 - In anything that's printed, a control character or a direction mark shows as an escape or as U+FFFD, so a line break in a path can't pass for a step. The data keeps the text as it was given.
