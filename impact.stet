@@ -16,6 +16,7 @@ import ./core/guarantees {
   does, has_dependencies_first, has_no_covered_step, is_called_for, is_in_order, is_kept_up, is_met,
   is_spread_by, passed_on_is_done,
 }
+import ./core/links { Links }
 import ./core/paths { join_path, path_names, split_path }
 import ./core/peaks { Peaks, leads_to }
 import ./core/plans
@@ -31,6 +32,9 @@ pub type ValueTest = conditions.ValueTest
 pub type Direction = conditions.Direction
 pub type Order = values.Order
 pub type Comparison = values.Comparison
+pub type Link = links.Link
+pub type Member = links.Member
+pub type Reach = links.Reach
 
 // What you ask about.
 pub type Change = changes.Change
@@ -54,10 +58,18 @@ pub data Policy {
   rules: List<Rule>,
   // The action for a change that no rule recognizes. Choose a cautious one.
   default: Text,
+  // The fields that a split has to keep together.
+  links: List<Link> = [],
 }
 
 // A policy and a set of components that have been checked. It can plan any number of batches.
-pub type Planner { actions: Actions, rules: Rules, components: Components, peaks: Peaks }
+pub type Planner {
+  actions: Actions,
+  rules: Rules,
+  components: Components,
+  links: Links,
+  peaks: Peaks,
+}
   claim @peaks.is_complete(@actions, @components)
   claim @peaks.are_real(@actions, @components)
   claim @actions.can_list_spreads()
@@ -71,7 +83,13 @@ pub fn Planner.new(policy: Policy, declared: [Component]) -> Planner fails Setup
   known = Actions.new(policy.actions)
   matchers = Rules.new(policy.rules, policy.default, known)
   system = Components.new(declared)
-  Planner { actions: known, rules: matchers, components: system, peaks: Peaks.new(known, system) }
+  Planner {
+    actions: known,
+    rules: matchers,
+    components: system,
+    links: Links.new(policy.links, system),
+    peaks: Peaks.new(known, system),
+  }
 }
 
 // Returns the steps that apply all of the batch, with no step that another makes unnecessary.

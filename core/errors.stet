@@ -17,6 +17,11 @@ pub type SetupError =
   | unknown_component(Text)
   // Each of these components depends on the next, and the last on the first, so none can go first.
   | dependency_cycle(List<Text>)
+  | duplicate_link(Text)
+  | no_members(link: Text)
+  // The link reaches dependents, but has no second member to select their changes.
+  | no_dependent_member(link: Text)
+  | negative_shared_names(link: Text)
 
 pub SetupError is Shown {
   fn text(self) -> Text {
@@ -32,6 +37,11 @@ pub SetupError is Shown {
       :unknown_component(name) => "no component is named {name}"
       :dependency_cycle(names) =>
         "these components depend on each other in a cycle: {names.join(", ")}"
+      :duplicate_link(name) => "the link {name} is declared twice"
+      :no_members(link) => "the link {link} has no members"
+      :no_dependent_member(link) =>
+        "the link {link} reaches dependents, so it needs a second member"
+      :negative_shared_names(link) => "the link {link} has a negative count of shared names"
     }
 
     replace_control_chars(message)
