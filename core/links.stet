@@ -1,7 +1,11 @@
 // Which changes belong together, so that a split mustn't part them.
 
+import graph { UnionFind }
+import ./changes { Change }
 import ./components { Components }
 import ./errors { SetupError }
+import ./paths { Pattern, split_path }
+import ./ties { Spot, Tie, ties_across, ties_within }
 
 // Ties changes that its members select. Tied changes go now together, or are deferred together.
 pub data Link {
@@ -35,7 +39,74 @@ pub type Reach =
   // One that the first member selects, and one that a later member selects on a direct dependent.
   | dependents
 
-pub type Links { links: List<Link> }
+// A change with its path split and its component's kind looked up, which is done once for all
+// links.
+type Candidate { component: Text, kind: Text, names: List<Text>, is_changed: Bool }
+
+fn Candidate.new(change: Change, components: Components) -> Candidate {
+  component = components.get(change.component) else panic("the batch has been checked")
+  Candidate {
+    component: change.component,
+    kind: component.kind,
+    names: split_path(change.path),
+    is_changed: not change.before.is_same_as(change.after),
+  }
+}
+
+// A member with its patterns parsed.
+type Selector { member: Member, path: Pattern, except: List<Pattern> }
+
+fn Selector.new(member: Member) -> Selector {
+  Selector {
+    member,
+    path: Pattern.new(member.path),
+    except: member.except.map(pattern => Pattern.new(pattern)),
+  }
+}
+
+fn Selector.selects(self, candidate: Candidate) -> Bool {
+  if @member.component is some(wanted) and wanted != candidate.component { return false }
+  if @member.kind is some(wanted) and wanted != candidate.kind { return false }
+  @path.matches(candidate.names) and not @except.any(pattern => pattern.matches(candidate.names))
+}
+
+// A link with its members parsed.
+type Linker { link: Link, selectors: List<Selector> }
+
+fn Linker.new(link: Link) -> Linker {
+  Linker { link, selectors: link.members.map(member => Selector.new(member)) }
+}
+
+fn Linker.ties(self, candidates: [Candidate], components: Components) -> List<Tie> {
+  match @link.reach {
+    :component | :system => ties_within(candidates.map(each => @spot(@selectors, each)))
+    :dependents => {
+      upstream = candidates.map(each => @spot(@selectors[..1], each))
+      downstream = candidates.map(each => @spot(@selectors[1..], each))
+      ties_across(upstream, downstream, components)
+    }
+  }
+}
+
+// Returns none if the link can't tie the change by way of these members.
+fn Linker.spot(self, selectors: [Selector], candidate: Candidate) -> Spot? {
+  if not candidate.is_changed or candidate.names.size < @link.shared_names { return none }
+  if not selectors.any(selector => selector.selects(candidate)) { return none }
+
+  // To a link that reaches the system, all components are one.
+  component = if @link.reach is :system { "" } else { candidate.component }
+  Spot { component, shared: candidate.names[..@link.shared_names] }
+}
+
+// The changes of a batch that ties join, directly or in a chain.
+pub data Groups {
+  // For each change, a number that it shares with the rest of its group.
+  labels: List<Size>,
+  // For each group of two or more, the links that tie two of its changes, in declared order.
+  link_names: Map<Size, List<Text>>,
+}
+
+pub type Links { linkers: List<Linker> }
 
 pub fn Links.new(links: [Link], components: Components) -> Links {
   claim succeeds == every at, link in links {
@@ -48,7 +119,38 @@ pub fn Links.new(links: [Link], components: Components) -> Links {
     link.check(components)
   }
 
-  Links { links }
+  Links { linkers: links.map(link => Linker.new(link)) }
+}
+
+pub fn Links.groups(self, batch: [Change], components: Components) -> Groups {
+  // Without links, no path has to be read.
+  if @linkers.is_empty() {
+    return Groups { labels: List.filled_by(batch.size, at => at), link_names: Map() }
+  }
+
+  // Later links may still merge groups, so `touched` has, for each link, a change from each of the
+  // groups in which it ties something.
+  candidates = batch.map(change => Candidate.new(change, components))
+  var joined = UnionFind.new(), touched = List<List<Size>>()
+  for linker in @linkers {
+    ties = linker.ties(candidates, components)
+    for (a, b) in ties { _ = joined.union(a, b) }
+    touched.push(Set.of(ties.map(tie => joined.find(tie.0))).keys())
+  }
+
+  labels = joined.labels(batch.size)
+  Groups { labels, link_names: @names_by_group(labels, touched) }
+}
+
+fn Links.names_by_group(self, labels: [Size], touched: [List<Size>]) -> Map<Size, List<Text>> {
+  var names = Map<Size, List<Text>>()
+  for at, linker in @linkers {
+    for label in Set.of(touched[at].map(index => labels[index])) {
+      names.get_or_insert(label, []).push(linker.link.name)
+    }
+  }
+
+  names
 }
 
 fn Link.check(self, components: Components) {
