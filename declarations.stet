@@ -101,35 +101,78 @@ pub proof fn unchanged_fields_cause_nothing(planner: Planner, plan: Plan, at: Si
   }
 }
 
-pub proof fn unchanged_fields_never_wait(planner: Planner, deferred: Deferred, limit: Int) {
-  require planner.is_held_back(deferred, limit)
+pub proof fn unchanged_fields_never_wait(
+  planner: Planner,
+  batch: List<Change>,
+  at: Size,
+  deferred: Deferred,
+  limit: Int,
+) {
+  require planner.is_held_back(batch, at, deferred, limit)
   claim not identical(deferred.change.before, deferred.change.after)
 }
 
-// No change waits for nothing: any plan that has a deferred change has a step over the limit. That
-// step does the job of the peak that was reported.
+// No limit parts two changes that a declared link ties.
+pub proof fn tied_changes_stay_together(
+  planner: Planner,
+  policy: Policy,
+  declared: [Component],
+  batch: [Change],
+  a: Size,
+  b: Size,
+) {
+  require planner.is_built_from(policy, declared), a < batch.size, b < batch.size
+  require any link in policy.links { are_tied(link, planner.components, batch[a], batch[b]) }
+  claim every limit: Int {
+    planner.goes_now(batch, a, limit) == planner.goes_now(batch, b, limit)
+  }
+}
+
+// A change that's tied to no other is judged alone, as every change is if there are no links.
+pub proof fn untied_changes_stand_alone(planner: Planner, batch: List<Change>, at: Size) {
+  require at < batch.size
+  require every link in planner.links.declared() {
+    every other, change in batch {
+      other == at
+        or not (are_tied(link, planner.components, batch[at], change)
+          or are_tied(link, planner.components, change, batch[at]))
+    }
+  }
+
+  claim every other in 0..batch.size { planner.groups_together(batch, at, other) == (other == at) }
+}
+
+// No change waits for nothing: any plan that has a deferred change's whole group has a step over
+// the limit. That step does the job of the peak that was reported.
 pub proof fn deferring_was_needed(
   planner: Planner,
+  batch: [Change],
+  at: Size,
   deferred: Deferred,
   limit: Int,
   plan: Plan,
-  at: Size,
 ) {
-  require planner.is_held_back(deferred, limit), planner.is_sound(plan)
-  require at < plan.changes.size, identical(plan.changes[at], deferred.change)
+  require planner.is_held_back(batch, at, deferred, limit), planner.is_sound(plan)
+  require every other, change in batch {
+    if planner.groups_together(batch, at, other) {
+      any planned in plan.changes { identical(planned, change) }
+    }
+  }
+
   claim does(planner.actions, plan.steps, deferred.peak.component, deferred.peak.action)
   claim any step in plan.steps { step.disruption > limit }
 
-  prove every demand: rules.Demand {
-    if planner.calls_for(deferred.change, demand)
-        and leads_to(
-          planner.actions, planner.components, deferred.change.component, demand.action,
-          deferred.peak,
-        ) {
-      reaches(planner, plan, deferred.peak)
+  prove every change in plan.changes {
+    every demand: rules.Demand {
+      if planner.calls_for(change, demand)
+          and leads_to(
+            planner.actions, planner.components, change.component, demand.action, deferred.peak,
+          ) {
+        reaches(planner, plan, deferred.peak)
+      }
     }
   } by {
-    peak_is_reached(planner, plan, deferred.change.component, demand.action, deferred.peak)
+    peak_is_reached(planner, plan, change.component, demand.action, deferred.peak)
   }
 }
 

@@ -16,12 +16,13 @@ import ./core/guarantees {
   does, has_dependencies_first, has_no_covered_step, is_called_for, is_in_order, is_kept_up, is_met,
   is_spread_by, passed_on_is_done,
 }
-import ./core/links { Links }
+import ./core/links { Links, are_grouped, are_tied }
 import ./core/paths { join_path, path_names, split_path }
 import ./core/peaks { Peaks, leads_to }
 import ./core/plans
 import ./core/rules { Rules, is_demanded, rule_matches }
 import ./core/scheduling { causes_at, schedule }
+import ./core/splitting { Parts, divide }
 import ./core/values { are_same }
 
 // What you declare.
@@ -102,7 +103,8 @@ pub fn Planner.plan(self, batch: [Change]) -> Plan fails BatchError {
 }
 
 // Plans the changes that need nothing more disruptive than `limit`, on their own component or on
-// any that their actions spread to, and returns the others with what holds each back.
+// any that their actions spread to, and returns the others with what holds each back. If one change
+// of a linked group doesn't fit, the whole group is deferred.
 pub fn Planner.plan_within(self, batch: [Change], limit: Int) -> Split fails BatchError {
   claim succeeds == @is_valid(batch)
   claim if succeeds { @is_sound(result.now) }
@@ -111,41 +113,12 @@ pub fn Planner.plan_within(self, batch: [Change], limit: Int) -> Split fails Bat
   }
 
   // The two parts have all of the batch between them, in its order.
-  claim if succeeds {
-    identical(result.now.changes, batch.filter(change => @fits(change, limit)))
-  }
-
-  claim if succeeds {
-    identical(
-      result.deferred.map(each => each.change),
-      batch.filter(change => not @fits(change, limit)),
-    )
-  }
-
-  claim if succeeds {
-    every each in result.deferred { @is_held_back(each, limit) }
-  }
+  claim if succeeds { @has_all_that_go_now(batch, limit, result.now.changes) }
+  claim if succeeds { @has_all_that_wait(batch, limit, result.deferred) }
 
   @check(batch)
 
-  var fitting = List<Change>(), deferred = List<Deferred>()
-  for at, change in batch {
-    // These two keep the proof quick.
-    invariant identical(fitting, batch[..at].filter(done => @fits(done, limit)))
-    invariant identical(
-      deferred.map(each => each.change),
-      batch[..at].filter(done => not @fits(done, limit)),
-    )
-
-    invariant every each in deferred { @is_held_back(each, limit) }
-
-    if @peak(change) is some(peak) and peak.disruption > limit {
-      deferred.push(Deferred { change, peak })
-    } else {
-      fitting.push(change)
-    }
-  }
-
+  Parts { fitting, deferred } = @divide_checked(batch, limit)
   now = @plan_checked(fitting)
   prove every i in 0..now.steps.size { now.steps[i].disruption <= limit } by {
     stays_under(self, now, limit, i)
@@ -195,6 +168,11 @@ fn Planner.plan_checked(self, take batch: List<Change>) -> Plan {
 
   steps = schedule(@actions, @components, @causes_by_component(batch))
   Plan { changes: batch, steps, policy_actions: @actions.in_full() }
+}
+
+fn Planner.divide_checked(self, batch: [Change], limit: Int) -> Parts {
+  groups = @links.groups(batch, @components)
+  divide(batch, batch.map(change => @peak(change)), groups, limit)
 }
 
 // Returns none if the change needs no action.
@@ -247,6 +225,7 @@ spec fn Planner.is_built_from(self, policy: Policy, declared: [Component]) -> Bo
   @actions.is_built_from(policy.actions)
     and identical(@rules.declared(), policy.rules)
     and @rules.default == policy.default
+    and identical(@links.declared(), policy.links)
     and @components.is_built_from(declared)
 }
 
@@ -328,11 +307,46 @@ spec fn Planner.brings_about(self, change: Change, peak: Peak) -> Bool {
   }
 }
 
-// The peak is over the limit, comes of the change, and is the worst that does.
-spec fn Planner.is_held_back(self, deferred: Deferred, limit: Int) -> Bool {
-  deferred.peak.disruption > limit
-    and @brings_about(deferred.change, deferred.peak)
-    and @fits(deferred.change, deferred.peak.disruption)
+spec fn Planner.groups_together(self, batch: [Change], a: Int, b: Int) -> Bool {
+  are_grouped(@links.declared(), @components, batch, a, b)
+}
+
+// Every change in this one's group fits.
+spec fn Planner.goes_now(self, batch: [Change], at: Int, limit: Int) -> Bool {
+  every other, change in batch {
+    if @groups_together(batch, at, other) { @fits(change, limit) }
+  }
+}
+
+spec fn Planner.has_all_that_go_now(self, batch: [Change], limit: Int, now: [Change]) -> Bool {
+  indexes = range_list(0, batch.size).filter(at => @goes_now(batch, at, limit))
+  now.size == indexes.size and every place, at in indexes { identical(now[place], batch[at]) }
+}
+
+spec fn Planner.has_all_that_wait(self, batch: [Change], limit: Int, deferred: [Deferred]) -> Bool {
+  indexes = range_list(0, batch.size).filter(at => not @goes_now(batch, at, limit))
+  deferred.size == indexes.size
+    and every place, at in indexes { @is_held_back(batch, at, deferred[place], limit) }
+}
+
+// The peak is over the limit, and comes of a change in the same group. The change would go now
+// under the peak's disruption, and under no lower limit.
+spec fn Planner.is_held_back(
+  self,
+  batch: [Change],
+  at: Int,
+  deferred: Deferred,
+  limit: Int,
+) -> Bool {
+  0 <= at < batch.size
+    and identical(deferred.change, batch[at])
+    and deferred.peak.disruption > limit
+    and (any other, change in batch {
+      @groups_together(batch, at, other) and @brings_about(change, deferred.peak)
+    })
+    and every higher: Int {
+      @goes_now(batch, at, higher) == (higher >= deferred.peak.disruption)
+    }
 }
 
 // A step is called for by a change that fits, or by an earlier step whose peak is no lower.

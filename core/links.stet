@@ -4,8 +4,9 @@ import graph { UnionFind }
 import ./changes { Change }
 import ./components { Components }
 import ./errors { SetupError }
-import ./paths { Pattern, split_path }
+import ./paths { Pattern, path_matches, path_names, split_path }
 import ./ties { Spot, Tie, ties_across, ties_within }
+import ./values { are_same }
 
 // Ties changes that its members select. Tied changes go now together, or are deferred together.
 pub data Link {
@@ -167,6 +168,62 @@ fn Link.check(self, components: Components) {
 }
 
 // The claims above are written in terms of these definitions, which read only what was declared.
+
+pub spec fn Links.declared(self) -> [Link] { @linkers.map(linker => linker.link) }
+
+// Two changes are in one group if there's no way to part them without breaking a tie.
+pub spec fn are_grouped(
+  links: [Link],
+  components: Components,
+  batch: [Change],
+  a: Int,
+  b: Int,
+) -> Bool {
+  every sides: List<Size> {
+    if sides.size == batch.size and every link in links { link.is_kept(components, batch, sides) } {
+      sides.get(a) == sides.get(b)
+    }
+  }
+}
+
+// `sides` has a number for each change, and any two that the link ties have the same one.
+spec fn Link.is_kept(self, components: Components, batch: [Change], sides: [Size]) -> Bool {
+  every a in 0..batch.size {
+    every b in 0..batch.size {
+      if are_tied(self, components, batch[a], batch[b]) { sides.get(a) == sides.get(b) }
+    }
+  }
+}
+
+pub spec fn are_tied(link: Link, components: Components, a: Change, b: Change) -> Bool {
+  if are_same(a.before, a.after) or are_same(b.before, b.after) { return false }
+  begin_alike(path_names(a.path), path_names(b.path), link.shared_names) and match link.reach {
+    :component => a.component == b.component
+      and is_selected(link.members, components, a)
+      and is_selected(link.members, components, b)
+    :system => is_selected(link.members, components, a) and is_selected(link.members, components, b)
+    :dependents => components.depends_on(b.component, a.component)
+      and link.members.size > 0
+      and is_selected(link.members[..1], components, a)
+      and is_selected(link.members[1..], components, b)
+  }
+}
+
+spec fn begin_alike(a: [[u8]], b: [[u8]], count: Int) -> Bool {
+  0 <= count <= min(a.size, b.size) and a[..count] == b[..count]
+}
+
+spec fn is_selected(members: [Member], components: Components, change: Change) -> Bool {
+  any member in members { member.selects(components, change) }
+}
+
+spec fn Member.selects(self, components: Components, change: Change) -> Bool {
+  components.get(change.component) is some(component)
+    and (@component is none or @component == change.component)
+    and (@kind is none or @kind == component.kind)
+    and path_matches(@path, change.path)
+    and every pattern in @except { not path_matches(pattern, change.path) }
+}
 
 spec fn Link.is_usable(self, components: Components) -> Bool {
   @members.size >= (if @reach is :dependents { 2 } else { 1 })

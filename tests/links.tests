@@ -1,4 +1,5 @@
-import impact { Action, Component, Link, Member, Planner, Policy, Rule }
+import impact { Action, Change, Component, Link, Member, Planner, Policy, Rule }
+import ./shop { change, outline }
 
 fn policy(links: [Link], reload_spreads: [Text] = []) -> Policy {
   Policy {
@@ -33,6 +34,105 @@ fn link_of(name: Str, paths: [Str]) -> Link {
 }
 
 const tls = link_of("tls", ["tls.*"])
+const store = Link { ..link_of("store", ["tls.key", "disk"]), reach: :system }
+const all = link_of("all", ["**"])
+
+const tls_batch = [
+  change("proxy", "tls.cert"),
+  change("proxy", "tls.key"),
+  change("api", "tls.cert"),
+]
+
+const store_batch = [
+  change("proxy", "tls.cert"),
+  change("proxy", "tls.key"),
+  change("api", "disk"),
+  change("db", "disk"),
+]
+
+// The indexes of the changes that go now. All the others have to be deferred.
+fn going_now(links: [Link], batch: [Change], limit: Int = 1) -> List<Int> {
+  split = linked(links).plan_within(batch, limit)
+  expect split.deferred.map(deferred => deferred.change)
+    == batch.filter(each => not split.now.changes.has(each))
+  split.now.changes.map(each => batch.find(each) else panic("it's from the batch"))
+}
+
+test "a certificate waits with its key, on that component only" {
+  expect going_now([tls], tls_batch) == [2]
+  expect outline(linked([tls]).plan_within(tls_batch, 1).now) == ["reload api"]
+  expect going_now([tls], tls_batch, limit: 2) == [0, 1, 2]
+}
+
+test "a link that reaches dependents ties its first member to later ones, one step away" {
+  ports = Link { ..link_of("ports", ["port", "upstream"]), reach: :dependents }
+  upstreams = [change("api", "upstream"), change("proxy", "upstream")]
+  expect going_now([ports], [change("db", "port")] + upstreams) == [2]
+  expect going_now([ports], [change("api", "port")] + upstreams) == [1]
+}
+
+test "a link that reaches the system ties any components, unless a member is confined to one" {
+  ports = Link { ..link_of("ports", ["port", "upstream"]), reach: :system }
+  batch = [change("api", "port"), change("api", "upstream"), change("proxy", "upstream")]
+  expect going_now([ports], batch) == []
+
+  members = [Member { path: "port" }, Member { path: "upstream", component: "proxy" }]
+  expect going_now([Link { ..ports, members }], batch) == [1]
+}
+
+test "shared names tie fields host by host, however they're spelled" {
+  hosts = link_of("hosts", ["hosts.*.cert", "hosts.*.key"])
+  paths = [
+    `hosts.a\.com.cert`,
+    `hosts.a\.com.key`,
+    `hosts.a\.org.cert`,
+    `hosts.x\y.cert`,
+    `hosts.x\\y.key`,
+  ]
+  batch = paths.map(path => change("proxy", path))
+  expect going_now([Link { ..hosts, shared_names: 2 }], batch) == [2]
+  expect going_now([hosts], batch) == []
+  expect going_now([Link { ..hosts, shared_names: 4 }], batch) == [0, 2, 3]
+}
+
+test "ties chain through different links" {
+  expect going_now([tls, store], store_batch, limit: 3) == [0, 1, 2, 3]
+  expect going_now([tls, store], store_batch, limit: each(1, 2)) == []
+}
+
+test "no chain passes through a change whose values are the same" {
+  var batch = store_batch
+  batch[1].after = :float(1.0)
+  expect going_now([tls, store], batch) == [0, 1]
+  expect outline(linked([tls, store]).plan_within(batch, 1).now) == ["reload proxy"]
+}
+
+test "a harmless change is tied like any other, and a link doesn't recognize a change" {
+  batch = [change("db", "note"), change("db", "other")]
+  expect going_now([all], batch) == []
+  expect linked([all]).plan_within(batch, 1).deferred.map(each => each.peak.action)
+    == ["restart", "restart"]
+}
+
+test "a member leaves out its exceptions, and components of other kinds" {
+  member = each(Member { path: "**", except: ["note"] }, Member { path: "**", kind: "cdn" })
+  links = [Link { ..all, members: [member] }]
+  batch = [change("db", "note"), change("db", "other")]
+  expect going_now(links, batch) == [0]
+  expect linked(links).plan_within(batch, 1).now.steps == []
+}
+
+test "a group that needs nothing fits under any limit" {
+  batch = [change("db", "note"), change("api", "note")]
+  expect going_now([Link { ..all, reach: :system }], batch, limit: Int.min_value()) == [0, 1]
+}
+
+test "links change neither a plan without a limit nor the refusal of a batch" {
+  planner = linked([tls, store, all])
+  expect planner.plan(store_batch) == linked([]).plan(store_batch)
+  expect planner.plan_within([change("cdn", "tls.key")], 1) fails :unknown_component("cdn")
+  expect planner.plan_within(tls_batch[..] + tls_batch, 1) fails :changed_twice("proxy", "tls.cert")
+}
 
 fn refusal(links: [Link]) -> Text? {
   _ = linked(links) catch e { return "{e}" }
