@@ -49,6 +49,7 @@ pub type Origin = plans.Origin
 pub type Reason = rules.Reason
 pub type Split = plans.Split
 pub type Deferred = plans.Deferred
+pub type Blocker = plans.Blocker
 pub type Peak = peaks.Peak
 pub type SetupError = errors.SetupError
 pub type BatchError = errors.BatchError

@@ -31,7 +31,16 @@ pub type Origin =
 pub data Split { now: Plan, deferred: List<Deferred> }
 
 // A change that doesn't fit. It would under a limit of `peak.disruption`.
-pub data Deferred { change: Change, peak: Peak }
+pub data Deferred {
+  change: Change,
+  // The worst action of the change that it waits for, or else its own.
+  peak: Peak,
+  // None if no change in its group is more disruptive. A group shares one, as it may be large.
+  waits_for: Frozen<Blocker>? = none,
+}
+
+// The most disruptive change of a group, and the links that tie the group, in declared order.
+pub data Blocker { change: Change, links: List<Text> }
 
 // The indexes in `changes` of all that lead to the step at this index, in increasing order. Each of
 // them needs something that the step does, either directly or by what its own action spreads.
@@ -110,8 +119,15 @@ fn describe_reason(reason: Reason) -> Text {
 
 pub Deferred is Shown {
   fn text(self) -> Text {
-    replace_control_chars(
-      "{@change} needs {@peak.action} of {@peak.component} (disruption {@peak.disruption})"
-    )
+    need = "needs {@peak.action} of {@peak.component}"
+    disruption = "disruption {@peak.disruption}"
+    line = if @waits_for is some(blocker) {
+      links = blocker.links.join(", ")
+      "{@change} waits for {blocker.change}, which {need} ({disruption}; linked by: {links})"
+    } else {
+      "{@change} {need} ({disruption})"
+    }
+
+    replace_control_chars(line)
   }
 }

@@ -3,24 +3,31 @@
 import ./changes { Change }
 import ./links { Groups }
 import ./peaks { Peak }
-import ./plans { Deferred }
+import ./plans { Blocker, Deferred }
 
 pub data Parts { fitting: List<Change>, deferred: List<Deferred> }
 
 // `peaks` has each change's own worst action, or none if it needs no action.
 pub fn divide(batch: [Change], peaks: [Peak?], groups: Groups, limit: Int) -> Parts {
   worst_of = worst_over_limit(peaks, groups.labels, limit)
+  var blockers = Map<Size, Frozen<Blocker>>()
   var fitting = List<Change>(), deferred = List<Deferred>()
   for at, change in batch {
-    if worst_of.get(groups.labels[at]) is some(worst) {
-      peak = peaks[worst] else panic("it's over the limit")
-      if peaks[at] is some(own) and own.disruption == peak.disruption {
-        deferred.push(Deferred { change, peak: own })
-      } else {
-        deferred.push(Deferred { change, peak })
-      }
-    } else {
+    label = groups.labels[at]
+    worst = worst_of.get(label) else {
       fitting.push(change)
+      continue
+    }
+
+    peak = peaks[worst] else panic("it's over the limit")
+    if peaks[at] is some(own) and own.disruption == peak.disruption {
+      deferred.push(Deferred { change, peak: own })
+    } else {
+      blocker = blockers.get_or_insert_by(label, () => {
+        Frozen.of(Blocker { change: batch[worst], links: groups.link_names[label] })
+      })
+
+      deferred.push(Deferred { change, peak, waits_for: blocker })
     }
   }
 

@@ -1,4 +1,4 @@
-import impact { Action, Change, Component, Link, Member, Planner, Policy, Rule }
+import impact { Action, Change, Component, Deferred, Link, Member, Peak, Planner, Policy, Rule }
 import ./shop { change, outline }
 
 fn policy(links: [Link], reload_spreads: [Text] = []) -> Policy {
@@ -132,6 +132,56 @@ test "links change neither a plan without a limit nor the refusal of a batch" {
   expect planner.plan(store_batch) == linked([]).plan(store_batch)
   expect planner.plan_within([change("cdn", "tls.key")], 1) fails :unknown_component("cdn")
   expect planner.plan_within(tls_batch[..] + tls_batch, 1) fails :changed_twice("proxy", "tls.cert")
+}
+
+fn printed(deferred: [Deferred]) -> Text { deferred.map(each => "{each}").join("\n") }
+
+test "a deferred change says which change it waits for, unless none is worse" {
+  deferred = linked([tls]).plan_within(tls_batch, 1).deferred
+  expected = """
+    proxy tls.cert: 1 -> 2 waits for proxy tls.key: 1 -> 2, which needs restart of proxy (disruption 2; linked by: tls)
+    proxy tls.key: 1 -> 2 needs restart of proxy (disruption 2)
+    """
+
+  expect printed(deferred) == expected
+
+  peak = Peak { component: "proxy", action: "restart", disruption: 2 }
+  expect deferred[0].peak == peak
+  expect deferred[0].waits_for is some(blocker)
+    and blocker.change == tls_batch[1]
+    and blocker.links == ["tls"]
+  expect deferred[1] == Deferred { change: tls_batch[1], peak }
+}
+
+test "a change waits for the earliest of the worst, even if it's over the limit itself" {
+  expected = """
+    proxy tls.cert: 1 -> 2 waits for api disk: 1 -> 2, which needs replace of api (disruption 3; linked by: tls, store)
+    proxy tls.key: 1 -> 2 waits for api disk: 1 -> 2, which needs replace of api (disruption 3; linked by: tls, store)
+    api disk: 1 -> 2 needs replace of api (disruption 3)
+    db disk: 1 -> 2 needs replace of db (disruption 3)
+    """
+
+  expect printed(linked([tls, store]).plan_within(store_batch, each(1, 2)).deferred) == expected
+}
+
+test "a group is held back by what one of its changes spreads" {
+  planner = Planner.new(policy([all], reload_spreads: ["restart"]), components)
+  split = planner.plan_within([change("api", "note"), change("api", "tls.cert")], 1)
+  expected = """
+    api note: 1 -> 2 waits for api tls.cert: 1 -> 2, which needs restart of proxy (disruption 2; linked by: all)
+    api tls.cert: 1 -> 2 needs restart of proxy (disruption 2)
+    """
+
+  expect split.now.changes == [] and printed(split.deferred) == expected
+}
+
+test "neither a link's name nor the change that's waited for can start a line" {
+  odd = link_of("a\nb", ["**"])
+  split = linked([odd]).plan_within([change("db", "note"), change("db", "x\u{1b}")], 1)
+  expect "{split.deferred[0]}"
+    == "db note: 1 -> 2 waits for db x\u{fffd}: 1 -> 2, "
+      + "which needs restart of db (disruption 2; linked by: a\u{fffd}b)"
+  expect refusal([odd, odd]) == "the link a\u{fffd}b is declared twice"
 }
 
 fn refusal(links: [Link]) -> Text? {
