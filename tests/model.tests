@@ -1,9 +1,10 @@
 // Compares the package with a slow, plain model, which calls none of its code.
 
 import impact {
-  Action, Cause, Change, Component, Order, Plan, Planner, Reason, Rule, Step, Value, ValueTest,
+  Action, Cause, Change, Component, Deferred, Link, Member, Order, Plan, Planner, Reason, Rule,
+  Step, Value, ValueTest,
 }
-import ./worlds { World, random_world }
+import ./worlds { World, random_linked_world, random_world }
 
 // A component and an action.
 type Job = (Text, Text)
@@ -262,7 +263,15 @@ fn worst(world: World, batch: [Change]) -> Int? {
   all_jobs(world, batch).map(job => action_named(world, job.1).disruption).max()
 }
 
-test "a change is held back exactly when it would break the limit" {
+// Checks that the peak is the worst that comes of this change alone.
+fn check_peak(world: World, deferred: Deferred, change: Change) {
+  peak = deferred.peak
+  expect peak.disruption == worst(world, [change])
+  expect peak.disruption == action_named(world, peak.action).disruption
+  expect all_jobs(world, [change]).has((peak.component, peak.action))
+}
+
+test "without links, a change is held back exactly when it would break the limit" {
   world = random_world(each(0..500))
   limit = each(-1..5)
   split = Planner.new(world.policy, world.components).plan_within(world.batch, limit)
@@ -276,9 +285,113 @@ test "a change is held back exactly when it would break the limit" {
     == exactly(world.batch).filter(change => not held_back.has(change))
 
   for deferred in split.deferred {
-    peak = deferred.peak
-    expect peak.disruption == worst(world, [deferred.change])
-    expect peak.disruption == action_named(world, peak.action).disruption
-    expect all_jobs(world, [deferred.change]).has((peak.component, peak.action))
+    expect deferred.waits_for is none
+    check_peak(world, deferred, deferred.change)
   }
+}
+
+fn names_in(path: Str) -> List<Text> {
+  match path {
+    `a\.x` => ["a.x"]
+    `a.y\.x` => ["a", "y.x"]
+    `a\\.x` => [`a\`, "x"]
+    else => path.split('.').map(name => Text(name))
+  }
+}
+
+fn selects(world: World, members: [Member], change: Change) -> Bool {
+  members.any(member => {
+    path_matches(member.path, change.path)
+      and not member.except.any(pattern => path_matches(pattern, change.path))
+      and (member.kind is none or member.kind == component_named(world, change.component).kind)
+      and (member.component is none or member.component == change.component)
+  })
+}
+
+fn ties(world: World, link: Link, a: Change, b: Change) -> Bool {
+  if is_same(a.before, a.after) or is_same(b.before, b.after) { return false }
+  for at in 0..link.shared_names {
+    if not (names_in(a.path).get(at) is some(name) and names_in(b.path).get(at) == name) {
+      return false
+    }
+  }
+
+  if link.reach is :dependents {
+    return component_named(world, b.component).depends_on.has(a.component)
+      and selects(world, link.members[..1], a)
+      and selects(world, link.members[1..], b)
+  }
+
+  (link.reach is :system or a.component == b.component)
+    and selects(world, link.members, a)
+    and selects(world, link.members, b)
+}
+
+// A link's name, and the indexes of two changes that it ties.
+data Tie { link: Text, a: Int, b: Int }
+
+fn all_ties(world: World) -> List<Tie> {
+  var found = List<Tie>()
+  for link in world.policy.links {
+    for a, one in world.batch {
+      for b, other in world.batch {
+        if a != b and ties(world, link, one, other) { found.push(Tie { link: link.name, a, b }) }
+      }
+    }
+  }
+
+  found
+}
+
+fn group_of(all: [Tie], index: Int) -> List<Int> {
+  var group: List<Int> = [index]
+  while all.first_where(tie => group.has(tie.a) != group.has(tie.b)) is some(tie) {
+    group.push_unique(tie.a)
+    group.push_unique(tie.b)
+  }
+
+  group.sorted()
+}
+
+fn check_explanation(world: World, all: [Tie], group: [Int], deferred: Deferred) {
+  changes = group.map(index => world.batch[index])
+  highest = worst(world, changes)
+  if worst(world, [deferred.change]) == highest {
+    expect deferred.waits_for is none
+    check_peak(world, deferred, deferred.change)
+    return
+  }
+
+  blocker = deferred.waits_for else panic("a milder change has to wait for another")
+  earliest =
+    changes.first_where(change => worst(world, [change]) == highest) else panic("one is the worst")
+  expect exactly([blocker.change]) == exactly([earliest])
+  check_peak(world, deferred, earliest)
+
+  names = world.policy.links.map(link => link.name)
+  expect blocker.links
+    == names.filter(name => all.any(tie => tie.link == name and group.has(tie.a)))
+}
+
+test "a change is held back exactly when its group would break the limit, and says why" {
+  world = random_linked_world(each(0..1000))
+  limit = each(-1..3)
+  split = Planner.new(world.policy, world.components).plan_within(world.batch, limit)
+  check_plan(world, split.now)
+  expect split.now.steps.all(step => step.disruption <= limit)
+
+  all = all_ties(world)
+  var fitting = List<Change>(), held_back = List<Change>()
+  for index, change in world.batch {
+    group = group_of(all, index)
+    if worst(world, group.map(other => world.batch[other])) is some(n) and n > limit {
+      check_explanation(world, all, group, split.deferred[held_back.size])
+      held_back.push(change)
+    } else {
+      fitting.push(change)
+    }
+  }
+
+  expect exactly(split.now.changes) == exactly(fitting)
+  expect exactly(split.deferred.map(deferred => deferred.change)) == exactly(held_back)
 }

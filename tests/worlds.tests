@@ -1,7 +1,8 @@
 // Makes small random systems, with few enough names that rules and actions often overlap.
 
 import impact {
-  Action, Change, Comparison, Component, Direction, Order, Policy, Rule, Value, ValueTest,
+  Action, Change, Comparison, Component, Direction, Link, Member, Order, Policy, Reach, Rule, Value,
+  ValueTest,
 }
 import random { Rng }
 
@@ -111,4 +112,27 @@ pub fn random_world(seed: Int) -> World {
   rng.shuffle(edit components)
   rng.shuffle(edit batch)
   World { policy, components, batch }
+}
+
+fn random_link(edit rng: Rng, name: Str, components: [Component]) -> Link {
+  reach = pick(edit rng, Reach.all)
+  fewest = if reach is :dependents { 2 } else { 1 }
+  members = List.filled_by(fewest + rng.below(3), _ => Member {
+    path: if rng.below(4) == 0 { "**" } else { pick(edit rng, patterns) },
+    except: some_of(edit rng, patterns, 12),
+    kind: if rng.below(6) == 0 { pick(edit rng, kinds) } else { none },
+    component: if rng.below(6) == 0 { pick(edit rng, components).name } else { none },
+  })
+
+  Link { name, members, reach, shared_names: pick(edit rng, [0, 0, 0, 1, 1, 2, 3]) }
+}
+
+// The same system as `random_world` makes, with some links.
+pub fn random_linked_world(seed: Int) -> World {
+  var world = random_world(seed), rng = random.new(~u64(seed))
+  var links =
+    List.filled_by(1 + rng.below(4), at => random_link(edit rng, "link {at}", world.components))
+  rng.shuffle(edit links)
+  world.policy.links = links
+  world
 }
