@@ -1,8 +1,9 @@
 // Plans a large batch on a long chain of components, and prints how long each call takes.
-import impact { Action, Change, Component, Order, Planner, Policy, Rule, path_of }
+import impact { Action, Change, Component, Link, Member, Order, Planner, Policy, Rule, path_of }
 
 const component_count = 50_000
 const rule_count = 500
+const group_size = 100_000
 
 data WrongAnswer { about: Text }
 
@@ -66,6 +67,65 @@ fn check_long_path_and_scale() {
   check(plan.steps.map(step => step.action) == ["rebuild"], "the plan of a long path")
 }
 
+fn mild(component: Str, path: Str) -> Change {
+  Change { component, path, before: :int(1), after: :int(2) }
+}
+
+// The link has to make one group of the mild changes and a key, which they all then wait for. The
+// key is long, so that a copy for each of them wouldn't fit in memory.
+fn check_group(about: Str, link: Link, declared: [Component], take changes: List<Change>) {
+  rules = [Rule { name: "mild", path: "**", except: ["**.key"], needs: ["refresh"] }]
+  planner = Planner.new(Policy { ..policy(), rules, links: [link] }, declared)
+  key = Change { ..changes[0], path: "{changes[0].path}.key", after: :text("k".repeat(1_000_000)) }
+  changes.push(key)
+
+  split = timed("plan_within of a group {about}", () => planner.plan_within(changes, 1))
+  waiting = split.deferred.count(
+    each => each.waits_for is some(blocker) and blocker.change.path == key.path
+  )
+  check(split.deferred.size == changes.size and waiting == changes.size - 1, "a group {about}")
+}
+
+fn check_large_groups() {
+  link = Link { name: "all", members: [Member { path: "**" }, Member { path: "**" }] }
+  system = Link { ..link, reach: :system }
+  dependents = Link { ..link, reach: :dependents }
+  chain = components()
+
+  on_one = List.filled_by(group_size, n => mild("part0", "field{n}"))
+  check_group("on one component", link, chain, on_one)
+
+  on_two = List.filled_by(group_size, n => mild("part{n % 2}", "field{n}"))
+  check_group("on a component and its dependent", dependents, chain, on_two)
+
+  on_all = List.filled_by(group_size, n => mild("part{n % component_count}", "field{n}"))
+  check_group("across the system", system, chain, on_all)
+  check_group("along a chain", dependents, chain, on_all)
+}
+
+// The last component has a host for each of its dependents, and a proxy has one for each of its
+// dependencies.
+fn check_many_hosts() {
+  members = [Member { path: "*.port" }, Member { path: "*.upstream" }]
+  links = [Link { name: "hosts", members, reach: :dependents, shared_names: 1 }]
+  rules = [Rule { name: "mild", path: "*.upstream", needs: ["refresh"] }]
+
+  var declared = components()
+  declared.push(Component { name: "proxy", depends_on: declared.map(each => each.name) })
+  planner = Planner.new(Policy { ..policy(), rules, links }, declared)
+
+  var changes = List<Change>()
+  for n in 0..component_count - 1 {
+    changes.push(mild("part{component_count - 1}", "inner{n}.port"))
+    changes.push(mild("part{n}", "inner{n}.upstream"))
+    changes.push(mild("part{n}", "outer{n}.port"))
+    changes.push(mild("proxy", "outer{n}.upstream"))
+  }
+
+  split = timed("plan_within of many hosts", () => planner.plan_within(changes, 1))
+  check(split.deferred.size == changes.size, "the many hosts")
+}
+
 fn main() {
   declared = components()
   changes = batch()
@@ -86,4 +146,6 @@ fn main() {
   check(single.steps.size == 1, "the plan of one change")
 
   check_long_path_and_scale()
+  check_large_groups()
+  check_many_hosts()
 }
