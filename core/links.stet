@@ -101,7 +101,7 @@ fn Linker.spot(self, selectors: [Selector], candidate: Candidate) -> Spot? {
 
 // The changes of a batch that ties join, directly or in a chain.
 pub data Groups {
-  // For each change, a number that it shares with the rest of its group.
+  // For each change, its group's label, which is the index of the group's first change.
   labels: List<Size>,
   // For each group of two or more, the links that tie two of its changes, in declared order.
   link_names: Map<Size, List<Text>>,

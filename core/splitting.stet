@@ -14,7 +14,7 @@ pub fn divide(batch: [Change], peaks: [Peak?], groups: Groups, limit: Int) -> Pa
   var fitting = List<Change>(), deferred = List<Deferred>()
   for at, change in batch {
     label = groups.labels[at]
-    worst = worst_of.get(label) else {
+    worst = worst_of[label] else {
       fitting.push(change)
       continue
     }
@@ -34,14 +34,14 @@ pub fn divide(batch: [Change], peaks: [Peak?], groups: Groups, limit: Int) -> Pa
   Parts { fitting, deferred }
 }
 
-// For each group that doesn't fit, the index of its most disruptive change, which is the earliest
-// among equals.
-fn worst_over_limit(peaks: [Peak?], labels: [Size], limit: Int) -> Map<Size, Size> {
-  var worst_of = Map<Size, Size>()
+// At the label of each group that doesn't fit, the index of its most disruptive change, which is
+// the earliest among equals.
+fn worst_over_limit(peaks: [Peak?], labels: [Size], limit: Int) -> List<Size?> {
+  var worst_of: List<Size?> = List.filled(labels.size, none)
   for at, each in peaks {
     peak = each else continue
     if peak.disruption <= limit { continue }
-    if worst_of.get(labels[at]) is some(worst)
+    if worst_of[labels[at]] is some(worst)
         and peaks[worst] is some(highest)
         and highest.disruption >= peak.disruption {
       continue
