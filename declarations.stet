@@ -103,13 +103,18 @@ pub proof fn unchanged_fields_cause_nothing(planner: Planner, plan: Plan, at: Si
 
 pub proof fn unchanged_fields_never_wait(
   planner: Planner,
-  batch: List<Change>,
+  batch: [Change],
   at: Size,
   deferred: Deferred,
   limit: Int,
 ) {
-  require planner.is_held_back(batch, at, deferred, limit)
+  require planner.is_held_back(batch, at, deferred, limit), batch.size <= Size.max_items()
   claim not identical(deferred.change.before, deferred.change.after)
+
+  if identical(batch[at].before, batch[at].after) {
+    prove are_same(batch[at].before, batch[at].after)
+    untied_changes_stand_alone(planner, batch, at)
+  }
 }
 
 // No limit parts two changes that a declared link ties.
@@ -129,17 +134,12 @@ pub proof fn tied_changes_stay_together(
 }
 
 // A change that's tied to no other is judged alone, as every change is if there are no links.
-pub proof fn untied_changes_stand_alone(planner: Planner, batch: List<Change>, at: Size) {
-  require at < batch.size
-  require every link in planner.links.declared() {
-    every other, change in batch {
-      other == at
-        or not (are_tied(link, planner.components, batch[at], change)
-          or are_tied(link, planner.components, change, batch[at]))
-    }
-  }
-
+pub proof fn untied_changes_stand_alone(planner: Planner, batch: [Change], at: Size) {
+  require batch.size <= Size.max_items()
+  require is_untied(planner.links.declared(), planner.components, batch, at)
   claim every other in 0..batch.size { planner.groups_together(batch, at, other) == (other == at) }
+
+  untied_is_alone(planner.links.declared(), planner.components, batch, at)
 }
 
 // No change waits for nothing: any plan that has a deferred change's whole group has a step over

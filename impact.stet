@@ -5,7 +5,7 @@
 
 pub module
 
-part declarations
+part declarations, split_proofs
 
 import ./core/actions { Actions }
 import ./core/changes
@@ -16,13 +16,13 @@ import ./core/guarantees {
   does, has_dependencies_first, has_no_covered_step, is_called_for, is_in_order, is_kept_up, is_met,
   is_spread_by, passed_on_is_done,
 }
-import ./core/links { Links, are_grouped, are_tied }
+import ./core/links { Links, are_grouped, are_tied, is_untied, untied_is_alone }
 import ./core/paths { join_path, path_names, split_path }
 import ./core/peaks { Peaks, leads_to }
 import ./core/plans
 import ./core/rules { Rules, is_demanded, rule_matches }
 import ./core/scheduling { causes_at, schedule }
-import ./core/splitting { Parts, divide }
+import ./core/splitting { Parts, divide, explains, group_fits, is_over }
 import ./core/values { are_same }
 
 // What you declare.
@@ -172,8 +172,19 @@ fn Planner.plan_checked(self, take batch: List<Change>) -> Plan {
 }
 
 fn Planner.divide_checked(self, batch: [Change], limit: Int) -> Parts {
+  claim @has_all_that_go_now(batch, limit, result.fitting)
+  claim @has_all_that_wait(batch, limit, result.deferred)
+  claim every change in result.fitting {
+    @fits(change, limit) and any given in batch { identical(given, change) }
+  }
+
   groups = @links.groups(batch, @components)
-  divide(batch, batch.map(change => @peak(change)), groups, limit)
+  own_peaks = batch.map(change => @peak(change))
+  prove @has_labels(batch, groups.labels)
+  prove @has_peaks(batch, own_peaks)
+  parts = divide(batch, own_peaks, groups, limit)
+  proof division_is_right(self, batch, own_peaks, groups.labels, limit, parts)
+  parts
 }
 
 // Returns none if the change needs no action.
@@ -330,8 +341,8 @@ spec fn Planner.has_all_that_wait(self, batch: [Change], limit: Int, deferred: [
     and every place, at in indexes { @is_held_back(batch, at, deferred[place], limit) }
 }
 
-// The peak is over the limit, and comes of a change in the same group. The change would go now
-// under the peak's disruption, and under no lower limit.
+// The peak is over the limit, and comes of the change itself or of the one that it waits for. The
+// change would go now under the peak's disruption, and under no lower limit.
 spec fn Planner.is_held_back(
   self,
   batch: [Change],
@@ -342,12 +353,26 @@ spec fn Planner.is_held_back(
   0 <= at < batch.size
     and identical(deferred.change, batch[at])
     and deferred.peak.disruption > limit
-    and (any other, change in batch {
-      @groups_together(batch, at, other) and @brings_about(change, deferred.peak)
-    })
-    and every higher: Int {
+    and (every higher: Int {
       @goes_now(batch, at, higher) == (higher >= deferred.peak.disruption)
+    })
+    and if deferred.waits_for is some(blocker) {
+      @waits_for(batch, at, blocker.change, deferred.peak)
+    } else {
+      @brings_about(batch[at], deferred.peak)
     }
+}
+
+// The change is milder than the peak, and the blocker is the first in its group that isn't.
+spec fn Planner.waits_for(self, batch: [Change], at: Int, blocker: Change, peak: Peak) -> Bool {
+  0 <= at < batch.size and @fits(batch[at], peak.disruption - 1) and any worst, change in batch {
+    identical(change, blocker)
+      and @groups_together(batch, at, worst)
+      and @brings_about(change, peak)
+      and every earlier in 0..worst {
+        if @groups_together(batch, at, earlier) { @fits(batch[earlier], peak.disruption - 1) }
+      }
+  }
 }
 
 // A step is called for by a change that fits, or by an earlier step whose peak is no lower.

@@ -1,11 +1,13 @@
 // Which changes belong together, so that a split mustn't part them.
 
+part links_proofs
+
 import graph { UnionFind }
 import ./changes { Change }
 import ./components { Components }
 import ./errors { SetupError }
-import ./paths { Pattern, path_matches, path_names, split_path }
-import ./ties { Spot, Tie, ties_across, ties_within }
+import ./paths { Pattern, path_matches, path_names, pattern_names, split_path }
+import ./ties { Spot, Tie, are_across, keeps, share_a_spot, ties_across, ties_within }
 import ./values { are_same }
 
 // Ties changes that its members select. Tied changes go now together, or are deferred together.
@@ -42,22 +44,38 @@ pub type Reach =
 
 // A change with its path split and its component's kind looked up, which is done once for all
 // links.
-type Candidate { component: Text, kind: Text, names: List<Text>, is_changed: Bool }
+type Candidate {
+  component: Text,
+  kind: Text,
+  names: List<Text>,
+  is_changed: Bool,
+  change: ProofOnly<Change>,
+}
+  claim @component == @change.component and @names == path_names(@change.path)
+  claim @is_changed == not are_same(@change.before, @change.after)
 
 fn Candidate.new(change: Change, components: Components) -> Candidate {
+  claim result.is_built_from(components, change)
+
   component = components.get(change.component) else panic("the batch has been checked")
   Candidate {
     component: change.component,
     kind: component.kind,
     names: split_path(change.path),
     is_changed: not change.before.is_same_as(change.after),
+    change: proof_only(change),
   }
 }
 
 // A member with its patterns parsed.
 type Selector { member: Member, path: Pattern, except: List<Pattern> }
+  claim @path.written == pattern_names(@member.path)
+  claim @except.size == @member.except.size
+    and every at, pattern in @except { pattern.written == pattern_names(@member.except[at]) }
 
 fn Selector.new(member: Member) -> Selector {
+  claim identical(result.member, member)
+
   Selector {
     member,
     path: Pattern.new(member.path),
@@ -66,6 +84,8 @@ fn Selector.new(member: Member) -> Selector {
 }
 
 fn Selector.selects(self, candidate: Candidate) -> Bool {
+  claim result == @member.selects(candidate.change, candidate.kind)
+
   if @member.component is some(wanted) and wanted != candidate.component { return false }
   if @member.kind is some(wanted) and wanted != candidate.kind { return false }
   @path.matches(candidate.names) and not @except.any(pattern => pattern.matches(candidate.names))
@@ -73,17 +93,63 @@ fn Selector.selects(self, candidate: Candidate) -> Bool {
 
 // A link with its members parsed.
 type Linker { link: Link, selectors: List<Selector> }
+  claim are_parsed_from(@selectors, @link.members)
 
 fn Linker.new(link: Link) -> Linker {
+  claim identical(result.link, link)
+
   Linker { link, selectors: link.members.map(member => Selector.new(member)) }
 }
 
-fn Linker.ties(self, candidates: [Candidate], components: Components) -> List<Tie> {
+fn Linker.ties(
+  self,
+  candidates: [Candidate],
+  components: Components,
+  batch: ProofOnly<[Change]>,
+) -> List<Tie> {
+  proved require are_built_from(candidates, components, batch)
+  claim every tie in result { tie.0 < batch.size and tie.1 < batch.size }
+  claim every sides: List<Size> {
+    keeps(sides, result) == @link.is_kept(components, batch, sides)
+  }
+
   match @link.reach {
-    :component | :system => ties_within(candidates.map(each => @spot(@selectors, each)))
+    :component | :system => {
+      spots = candidates.map(each => @spot(@selectors, each))
+      prove every a in 0..batch.size {
+        @link.has_spot(@link.members, components, batch[a], spots[a])
+      }
+
+      prove every a in 0..batch.size {
+        every b in 0..batch.size {
+          share_a_spot(spots, a, b) == are_tied(@link, components, batch[a], batch[b])
+        }
+      }
+
+      ties_within(spots)
+    }
     :dependents => {
-      upstream = candidates.map(each => @spot(@selectors[..1], each))
-      downstream = candidates.map(each => @spot(@selectors[1..], each))
+      first = @selectors[..1]
+      later = @selectors[1..]
+      upstream = candidates.map(each => @spot(first, each))
+      downstream = candidates.map(each => @spot(later, each))
+      prove are_parsed_from(first, @link.members[..1])
+      prove are_parsed_from(later, @link.members[1..])
+      prove every a in 0..batch.size {
+        @link.has_spot(@link.members[..1], components, batch[a], upstream[a])
+      }
+
+      prove every a in 0..batch.size {
+        @link.has_spot(@link.members[1..], components, batch[a], downstream[a])
+      }
+
+      prove every a in 0..batch.size {
+        every b in 0..batch.size {
+          are_across(upstream, downstream, components, a, b)
+            == are_tied(@link, components, batch[a], batch[b])
+        }
+      }
+
       ties_across(upstream, downstream, components)
     }
   }
@@ -91,6 +157,12 @@ fn Linker.ties(self, candidates: [Candidate], components: Components) -> List<Ti
 
 // Returns none if the link can't tie the change by way of these members.
 fn Linker.spot(self, selectors: [Selector], candidate: Candidate) -> Spot? {
+  claim (result is not none)
+    == (candidate.is_changed
+      and candidate.names.size >= @link.shared_names
+      and any selector in selectors { selector.member.selects(candidate.change, candidate.kind) })
+  claim if result is some(spot) { @link.puts_at(candidate.change, spot) }
+
   if not candidate.is_changed or candidate.names.size < @link.shared_names { return none }
   if not selectors.any(selector => selector.selects(candidate)) { return none }
 
@@ -114,6 +186,8 @@ pub fn Links.new(links: [Link], components: Components) -> Links {
     link.is_usable(components) and every earlier in links[..at] { earlier.name != link.name }
   }
 
+  claim if succeeds { identical(result.declared(), links) }
+
   var names = Set<Text>()
   for link in links {
     if not names.put(link.name) { fail SetupError.duplicate_link(link.name) }
@@ -124,6 +198,13 @@ pub fn Links.new(links: [Link], components: Components) -> Links {
 }
 
 pub fn Links.groups(self, batch: [Change], components: Components) -> Groups {
+  claim result.labels.size == batch.size
+  claim every a in 0..batch.size {
+    every b in 0..batch.size {
+      (result.labels[a] == result.labels[b]) == are_grouped(@declared(), components, batch, a, b)
+    }
+  }
+
   // Without links, no path has to be read.
   if @linkers.is_empty() {
     return Groups { labels: List.filled_by(batch.size, at => at), link_names: Map() }
@@ -133,14 +214,46 @@ pub fn Links.groups(self, batch: [Change], components: Components) -> Groups {
   // groups in which it ties something.
   candidates = batch.map(change => Candidate.new(change, components))
   var joined = UnionFind.new(), touched = List<List<Size>>()
-  for linker in @linkers {
-    ties = linker.ties(candidates, components)
-    for (a, b) in ties { _ = joined.union(a, b) }
-    touched.push(Set.of(ties.map(tie => joined.find(tie.0))).keys())
+  for at, linker in @linkers {
+    invariant joins_only(joined, batch.size)
+    invariant every sides: List<Size> {
+      keeps_sets(sides, joined)
+        == every done in @linkers[..at] { done.link.is_kept(components, batch, sides) }
+    }
+
+    touched.push(
+      join_all(
+        edit joined,
+        linker.ties(candidates, components, proof_only(batch)),
+        proof_only(batch.size),
+      )
+    )
   }
 
   labels = joined.labels(batch.size)
+  prove keeps_sets(labels, joined)
+  proof labels_are_groups(@declared(), components, batch, joined, labels)
   Groups { labels, link_names: @names_by_group(labels, touched) }
+}
+
+// Returns one change from each of the sets that the ties end up in.
+fn join_all(edit joined: UnionFind, ties: [Tie], count: ProofOnly<Size>) -> List<Size> {
+  proved require joins_only(joined, count), every tie in ties { tie.0 < count and tie.1 < count }
+  claim joins_only(joined, count)
+  claim every sides: List<Size> {
+    keeps_sets(sides, joined) == (keeps_sets(sides, old joined) and keeps(sides, ties))
+  }
+
+  for at, (a, b) in ties {
+    invariant joins_only(joined, count)
+    invariant every sides: List<Size> {
+      keeps_sets(sides, joined) == (keeps_sets(sides, old joined) and keeps(sides, ties[..at]))
+    }
+
+    _ = joined.union(a, b)
+  }
+
+  Set.of(ties.map(tie => joined.find(tie.0))).keys()
 }
 
 fn Links.names_by_group(self, labels: [Size], touched: [List<Size>]) -> Map<Size, List<Text>> {
@@ -179,9 +292,20 @@ pub spec fn are_grouped(
   a: Int,
   b: Int,
 ) -> Bool {
+  opaque
   every sides: List<Size> {
     if sides.size == batch.size and every link in links { link.is_kept(components, batch, sides) } {
       sides.get(a) == sides.get(b)
+    }
+  }
+}
+
+pub spec fn is_untied(links: [Link], components: Components, batch: [Change], at: Int) -> Bool {
+  0 <= at < batch.size and every link in links {
+    every other, change in batch {
+      other == at
+        or not (are_tied(link, components, batch[at], change)
+          or are_tied(link, components, change, batch[at]))
     }
   }
 }
@@ -196,6 +320,7 @@ spec fn Link.is_kept(self, components: Components, batch: [Change], sides: [Size
 }
 
 pub spec fn are_tied(link: Link, components: Components, a: Change, b: Change) -> Bool {
+  opaque
   if are_same(a.before, a.after) or are_same(b.before, b.after) { return false }
   begin_alike(path_names(a.path), path_names(b.path), link.shared_names) and match link.reach {
     :component => a.component == b.component
@@ -214,13 +339,14 @@ spec fn begin_alike(a: [[u8]], b: [[u8]], count: Int) -> Bool {
 }
 
 spec fn is_selected(members: [Member], components: Components, change: Change) -> Bool {
-  any member in members { member.selects(components, change) }
+  components.get(change.component) is some(component)
+    and any member in members { member.selects(change, component.kind) }
 }
 
-spec fn Member.selects(self, components: Components, change: Change) -> Bool {
-  components.get(change.component) is some(component)
-    and (@component is none or @component == change.component)
-    and (@kind is none or @kind == component.kind)
+spec fn Member.selects(self, change: Change, kind: Str) -> Bool {
+  opaque
+  (@component is none or @component == change.component)
+    and (@kind is none or @kind == kind)
     and path_matches(@path, change.path)
     and every pattern in @except { not path_matches(pattern, change.path) }
 }
