@@ -111,10 +111,7 @@ pub proof fn unchanged_fields_never_wait(
   require planner.is_held_back(batch, at, deferred, limit), batch.size <= Size.max_items()
   claim not identical(deferred.change.before, deferred.change.after)
 
-  if identical(batch[at].before, batch[at].after) {
-    prove are_same(batch[at].before, batch[at].after)
-    untied_changes_stand_alone(planner, batch, at)
-  }
+  if identical(batch[at].before, batch[at].after) { untied_changes_stand_alone(planner, batch, at) }
 }
 
 // No limit parts two changes that a declared link ties.

@@ -180,8 +180,6 @@ fn Planner.divide_checked(self, batch: [Change], limit: Int) -> Parts {
 
   groups = @links.groups(batch, @components)
   own_peaks = batch.map(change => @peak(change))
-  prove @has_labels(batch, groups.labels)
-  prove @has_peaks(batch, own_peaks)
   parts = divide(batch, own_peaks, groups, limit)
   proof division_is_right(self, batch, own_peaks, groups.labels, limit, parts)
   parts

@@ -116,9 +116,6 @@ fn Linker.ties(
   match @link.reach {
     :component | :system => {
       spots = candidates.map(each => @spot(@selectors, each))
-      prove every a in 0..batch.size {
-        @link.has_spot(@link.members, components, batch[a], spots[a])
-      }
 
       prove every a in 0..batch.size {
         every b in 0..batch.size {
@@ -133,15 +130,6 @@ fn Linker.ties(
       later = @selectors[1..]
       upstream = candidates.map(each => @spot(first, each))
       downstream = candidates.map(each => @spot(later, each))
-      prove are_parsed_from(first, @link.members[..1])
-      prove are_parsed_from(later, @link.members[1..])
-      prove every a in 0..batch.size {
-        @link.has_spot(@link.members[..1], components, batch[a], upstream[a])
-      }
-
-      prove every a in 0..batch.size {
-        @link.has_spot(@link.members[1..], components, batch[a], downstream[a])
-      }
 
       prove every a in 0..batch.size {
         every b in 0..batch.size {
@@ -215,7 +203,7 @@ pub fn Links.groups(self, batch: [Change], components: Components) -> Groups {
   candidates = batch.map(change => Candidate.new(change, components))
   var joined = UnionFind.new(), touched = List<List<Size>>()
   for at, linker in @linkers {
-    invariant joins_only(joined, batch.size)
+    // The sets are the groups that the links so far would make.
     invariant every sides: List<Size> {
       keeps_sets(sides, joined)
         == every done in @linkers[..at] { done.link.is_kept(components, batch, sides) }
@@ -231,7 +219,6 @@ pub fn Links.groups(self, batch: [Change], components: Components) -> Groups {
   }
 
   labels = joined.labels(batch.size)
-  prove keeps_sets(labels, joined)
   proof labels_are_groups(@declared(), components, batch, joined, labels)
   Groups { labels, link_names: @names_by_group(labels, touched) }
 }

@@ -16,19 +16,6 @@ spec fn are_parsed_from(selectors: [Selector], members: [Member]) -> Bool {
     and every at, each in selectors { identical(each.member, members[at]) }
 }
 
-spec fn Link.has_spot(
-  self,
-  members: [Member],
-  components: Components,
-  change: Change,
-  found: Spot?,
-) -> Bool {
-  is_eligible = not are_same(change.before, change.after)
-    and path_names(change.path).size >= @shared_names
-    and is_selected(members, components, change)
-  if found is some(spot) { is_eligible and @puts_at(change, spot) } else { not is_eligible }
-}
-
 spec fn Link.puts_at(self, change: Change, spot: Spot) -> Bool {
   0 <= @shared_names <= path_names(change.path).size
     and spot.shared == path_names(change.path)[..@shared_names]
@@ -71,8 +58,6 @@ proof fn labels_are_groups(
     every b in 0..batch.size {
       (labels[a] == labels[b]) == are_grouped(links, components, batch, a, b)
     }
-  } by {
-    unfold are_grouped(links, components, batch, a, b)
   }
 }
 

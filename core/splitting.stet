@@ -53,6 +53,7 @@ fn worst_over_limit(peaks: [Peak?], labels: [Size], limit: Int) -> List<Size?> {
 
   var worst_of: List<Size?> = List.filled(labels.size, none)
   for at, each in peaks {
+    // The answer is right for the changes so far.
     invariant has_worst(worst_of, peaks, labels, limit, at)
 
     peak = each else continue

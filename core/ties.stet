@@ -26,7 +26,6 @@ pub fn ties_within(spots: [Spot?]) -> List<Tie> {
   leaders = Leaders.new(spots)
   var ties = List<Tie>()
   for at, spot in spots {
-    invariant every tie in ties { tie.0 != tie.1 and share_a_spot(spots, tie.0, tie.1) }
     invariant every done in 0..at {
       if leaders.of(spots[done]) is some(leader) { leader == done or ties.has((leader, done)) }
     }
@@ -177,12 +176,6 @@ fn Leaders.ties_of_followers(self, spots: [Spot?], bridges: [Tie]) -> List<Tie> 
   partners = Map.of_pairs(bridges)
   var ties = List<Tie>()
   for at, spot in spots {
-    invariant every done in 0..at {
-      if @of(spots[done]) is some(leader) and partners.get(leader) is some(partner) {
-        ties.has((done, partner))
-      }
-    }
-
     if @of(spot) is some(leader) and partners.get(leader) is some(partner) {
       ties.push((at, partner))
     }
