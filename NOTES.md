@@ -1,5 +1,8 @@
 # Notes
 
+## Open question
+- Does "without edits" cover a program that lists every case of `SetupError` in a `match`, or every field of `Policy` or `Deferred` in a pattern? Links add cases and fields to those, so such a program needs an `else` or a `..` to compile. For now that's accepted, since the new errors and answers have nowhere else to go. Code that builds, reads, compares or prints them needs no edit.
+
 ## Rules that must always hold
 1. Every change gets an action at least as strong as each of its rules demands.
 2. A change that no rule recognizes gets the cautious default.

@@ -49,9 +49,9 @@ demo/main.stet is a slightly larger program.
 ## Calls
 | Call | What it does |
 |-|-|
-| `Planner.new(policy, components)` | Checks the declarations. It fails with a `SetupError` for a repeated or unknown name, a cycle of covers or dependencies, an action that's less disruptive than one it covers, a bound that can't be compared, or a scale that lists a text twice. |
+| `Planner.new(policy, components)` | Checks the declarations. It fails with a `SetupError` for a repeated or unknown name, a cycle of covers or dependencies, an action that's less disruptive than one it covers, a bound that can't be compared, a scale that lists a text twice, or a link with too few members or a negative count of shared names. |
 | `planner.plan(batch)` | Returns the `changes` and the `steps`. Each step has a `component`, an `action`, its `disruption` and its `causes`. It fails with a `BatchError` for an unknown component, or a field that's changed twice. |
-| `planner.plan_within(batch, limit)` | Returns `now`, the plan for the changes that need no action over the limit on any component, and `deferred`, the other changes, each with the worst action that it needs. It judges each change alone, so it may apply a new certificate and defer its key. It fails as `plan` does. |
+| `planner.plan_within(batch, limit)` | Returns `now`, the plan for the changes that need no action over the limit on any component, and `deferred`, the other changes, each with the worst action that holds it back. [Linked](#links) changes go now together, or are deferred together. It fails as `plan` does. |
 | `plan.changes_behind(step_index)` | Returns the indexes in `plan.changes` of those that lead to a step: each needs something that the step does, directly or by what its own action spreads. |
 | `path_of(names)` | Makes a path from a list of names, escaping every dot and backslash. No names make the empty path. It leaves `*` and `?` alone, so in a pattern they'd still be wildcards. |
 
@@ -85,6 +85,56 @@ A value is `:int`, `:float`, `:text`, `:bool` or `:absent`. Give each item of a 
 - Adding or removing a field is neither `:up` nor `:down`. If removing `disk.size` is as bad as shrinking it, write a `:removed` rule too.
 - A change whose two values are the same needs nothing. That includes NaN to NaN, whichever NaNs they are. A plan holds and prints its values, so for a secret pass something that differs when it does, such as its version number, and not `"***"`.
 
+## Links
+Without links, a split may apply a new certificate and defer its key. A policy's `links` say which fields belong together. They only affect `plan_within`: a link demands no action, and doesn't count as recognizing a change.
+
+```stet
+import local/impact { Action, Change, Component, Link, Member, Planner, Policy, Rule }
+
+fn main() {
+  policy = Policy {
+    actions: [
+      Action { name: "reload", disruption: 1 },
+      Action { name: "restart", disruption: 2, covers: ["reload"] },
+    ],
+    rules: [Rule { name: "certificates", path: "**.cert", needs: ["reload"] }],
+    default: "restart",
+    links: [Link { name: "tls", members: [Member { path: "tls.*" }] }],
+  }
+
+  planner = Planner.new(policy, [Component { name: "proxy" }, Component { name: "api" }])
+  batch = [
+    Change { component: "proxy", path: "tls.cert", before: :int(1), after: :int(2) },
+    Change { component: "proxy", path: "tls.key", before: :int(1), after: :int(2) },
+    Change { component: "api", path: "tls.cert", before: :int(1), after: :int(2) },
+  ]
+
+  split = planner.plan_within(batch, 1)
+  for step in split.now.steps { Console.print("Now: {step.action} {step.component}") }
+  for deferred in split.deferred { Console.print("Later: {deferred}") }
+}
+```
+```text
+Now: reload api
+Later: proxy tls.cert: 1 -> 2 waits for proxy tls.key: 1 -> 2, which needs restart of proxy (disruption 2; linked by: tls)
+Later: proxy tls.key: 1 -> 2 needs restart of proxy (disruption 2)
+```
+
+A member selects changes by `path`, `except` and `kind`, as a rule does, and its `component` confines it to the one of that name. The link's `reach` says which of the selected changes it ties.
+
+| `reach` | Ties |
+|-|-|
+| `:component` (the default) | Any two on the same component. One member may select both. |
+| `:system` | Any two, on whatever components. |
+| `:dependents` | One that the first member selects, and one that a later member selects on a component that directly depends on the first's. With the members `port` and `upstream`, an api's port is tied to its proxy's upstream. |
+
+With `shared_names: n`, a link ties two changes only if both paths have at least n names, and their first n are the same. So 2 ties `hosts.*.cert` and `hosts.*.key` host by host.
+
+- Ties go both ways, and chain into groups, even through different links. A whole group is deferred if any change in it needs an action over the limit.
+- A link's fields needn't all change. A harmless change is tied like any other, but one whose two values are the same is tied to nothing.
+- A deferred change that's as disruptive as any in its group has its own worst action as its `peak`, and its `waits_for` is none.
+- Every other one waits for the group's most disruptive change, the earliest in the batch among equals, and has that change's `peak`. Its `waits_for` has that `change`, and as `links` the names of all that tie two changes of the group, in declared order.
+
 ## What's proved
 For every policy, set of components and batch, in the plans from both `plan` and `plan_within`:
 - Each change has a step on its component that's at least as strong as each of its matching rules demands. Every such step lists it as a cause.
@@ -101,8 +151,10 @@ For every policy, set of components and batch, in the plans from both `plan` and
 
 And for `plan_within`:
 - It plans no step over the limit, and puts each change in exactly one of its two parts, in the batch's order.
-- It defers a change only if every plan that has that change has a step over the limit.
-- The action that it reports for a deferred change does come of that change, and the change would fit under that action's disruption.
+- Two changes that a link ties are always in the same part. What a link ties is as described above, for its members, reach and shared names.
+- It defers a change only if every plan that has that change's whole group has a step over the limit. A change that's tied to no other is a group of one.
+- In the same batch, a deferred change would go now under the disruption reported for it, and under no lower limit.
+- The action that it reports for a deferred change does come of that change, or of the one that it waits for. It waits for another exactly when its group has a more disruptive change, and then for the earliest of the most disruptive.
 
 No accepted policy has a scale that lists a text twice, so going back along a scale is always `:down` and never `:up`.
 
@@ -122,10 +174,13 @@ The claims are on `Planner.new`, `plan`, `plan_within` and `path_of` in impact.s
 - That `Planner.new` accepts good declarations and refuses bad ones, and which fault a `SetupError` or a `BatchError` names.
 - The order of components that don't depend on each other, and that a batch's order doesn't affect the steps'.
 - That a step lists no cause twice, and the order of its causes.
+- Which links a deferred change names, and their order.
 - That `path_of` escapes even a backslash that could stand for itself.
 - `changes_behind`, the `policy_actions` that a plan carries for it, and printing.
 
-Besides examples, the tests compare plans and splits with a plain model on 2,000 and 500 random systems, and `Planner.new` with one on 2,000 random sets of declarations.
+Besides examples, the tests compare plans and splits with a plain model on 2,000 and 500 random systems, splits on another 1,000 that have links, and `Planner.new` with one on 2,000 random sets of declarations.
 
 ## Speed
 Each change is tried against every rule, and each call visits every component. test/large.stet plans 100,000 changes to 50,000 components under 500 rules, which takes about half a second.
+
+A split also tries each change against every link, but never against every other change. The same script splits a group of 100,000 changes under each reach, in well under a second each.
