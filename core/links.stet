@@ -109,6 +109,8 @@ fn Linker.ties(
 ) -> List<Tie> {
   proved require are_built_from(candidates, components, batch)
   claim every tie in result { tie.0 < batch.size and tie.1 < batch.size }
+
+  // A split that keeps these ties keeps all of the link's, and the other way round.
   claim every sides: List<Size> {
     keeps(sides, result) == @link.is_kept(components, batch, sides)
   }
@@ -209,13 +211,8 @@ pub fn Links.groups(self, batch: [Change], components: Components) -> Groups {
         == every done in @linkers[..at] { done.link.is_kept(components, batch, sides) }
     }
 
-    touched.push(
-      join_all(
-        edit joined,
-        linker.ties(candidates, components, proof_only(batch)),
-        proof_only(batch.size),
-      )
-    )
+    ties = linker.ties(candidates, components, proof_only(batch))
+    touched.push(join_all(edit joined, ties, proof_only(batch.size)))
   }
 
   labels = joined.labels(batch.size)

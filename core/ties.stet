@@ -15,6 +15,8 @@ pub type Tie = (Size, Size)
 // Joins any two changes that are at the same spot.
 pub fn ties_within(spots: [Spot?]) -> List<Tie> {
   claim every tie in result { tie.0 != tie.1 and share_a_spot(spots, tie.0, tie.1) }
+
+  // A split that keeps the listed ties keeps all the others too.
   claim every sides: List<Size> {
     every a in 0..spots.size {
       every b in 0..spots.size {
@@ -50,6 +52,7 @@ pub fn ties_across(upstream: [Spot?], downstream: [Spot?], components: Component
     }
   }
 
+  // Bridges tie the leaders of neighboring spots. Any other change then needs just one tie.
   above = Leaders.new(upstream)
   below = Leaders.new(downstream)
   bridges = ties_between_leaders(above, below, components)
