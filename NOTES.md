@@ -1,7 +1,9 @@
 # Notes
 
-## Open question
-- Does "without edits" cover a program that lists every case of `SetupError` in a `match`, or every field of `Policy` or `Deferred` in a pattern? Links add cases and fields to those, so such a program needs an `else` or a `..` to compile. For now that's accepted, since the new errors and answers have nowhere else to go. Code that builds, reads, compares or prints them needs no edit.
+## Open questions
+The owner asked that a change to a drained component go now, however disruptive it is. In two cases that would break a rule below, so for now the rule wins and the change is deferred.
+- Should it go now even if it spreads an action over the limit to a component in service? Replacing a drained db's disk may restart a live api, under a limit that allows only reloads. For now it's deferred, and reports that restart (rule 6). Draining the api too lets it go.
+- Should it go now even if a link ties it to a change that's deferred? That would apply half of what has to go together. For now it waits with its group (rule 12).
 
 ## Rules that must always hold
 1. Every change gets an action at least as strong as each of its rules demands.
@@ -9,7 +11,7 @@
 3. No component gets an action twice, or alongside one that covers it.
 4. When an action spreads, every dependent component gets what it needs, and gets it afterward.
 5. Nothing is done without a cause, and the plan gives every cause.
-6. The part of a batch that fits under a limit never needs an action over that limit, even on another component.
+6. The part of a batch that fits under a limit never needs an action over that limit on a component in service, even one that an action only spreads to.
 7. A split loses no change, and holds one back only if something in its group would break the limit.
 8. A component's steps come after those of all that it depends on, even through components that have no step.
 9. A path made from one or more names is read as exactly those names, whatever characters they have.
@@ -17,6 +19,8 @@
 11. A field whose value stays exactly as it was never causes a step, and is never deferred.
 12. Tied changes are always on the same side of a split.
 13. In the same batch, a deferred change would go now under the disruption reported for it, and under no lower limit.
+14. Draining a component never defers a change that would otherwise have gone now.
+15. A plan without a limit is the same whichever components are drained.
 
 ## Other rules
 - The limit is a ceiling on each action, and not a budget. Ten restarts fit wherever one does.
@@ -36,3 +40,4 @@
 - Components keep their declared order, except that a dependency is brought forward. A batch's order never affects the order of the steps.
 - If two steps on a component both cover what a cause needs, both list it.
 - In anything that's printed, a control character or a direction mark shows as an escape or as U+FFFD, so a line break in a path can't pass for a step. The data keeps the text as it was given.
+- A program that lists every case of an error in a `match`, or every field of a record in a pattern, may need an edit when the package gains one. Code that builds, reads, compares or prints them needs none.
