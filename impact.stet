@@ -104,8 +104,9 @@ pub fn Planner.plan(self, batch: [Change]) -> Plan fails BatchError {
 }
 
 // Plans the changes that need nothing more disruptive than `limit`, on their own component or on
-// any that their actions spread to, and returns the others with what holds each back. If one change
-// of a linked group doesn't fit, the whole group is deferred.
+// any that their actions spread to, and returns the others with what holds each back. Steps on a
+// drained component don't count. If one change of a linked group doesn't fit, the whole group is
+// deferred.
 pub fn Planner.plan_within(self, batch: [Change], limit: Int) -> Split fails BatchError {
   claim succeeds == @is_valid(batch)
   claim if succeeds { @is_sound(result.now) }
@@ -185,7 +186,7 @@ fn Planner.divide_checked(self, batch: [Change], limit: Int) -> Parts {
   parts
 }
 
-// Returns none if the change needs no action.
+// Returns none if the change needs no action on any component in service.
 fn Planner.peak(self, change: Change) -> Peak? {
   claim every limit: Int {
     @fits(change, limit) == not (result is some(peak) and peak.disruption > limit)
@@ -193,8 +194,14 @@ fn Planner.peak(self, change: Change) -> Peak? {
 
   claim if result is some(peak) { @brings_about(change, peak) }
 
-  each = @demands(change).map(demand => @peaks.of(@actions, change.component, demand.action))
-  each.max_by(peak => peak.disruption)
+  var worst: Peak? = none
+  for demand in @demands(change) {
+    peak = @peaks.of(@actions, change.component, demand.action) else continue
+    if worst is some(highest) and highest.disruption >= peak.disruption { continue }
+    worst = peak
+  }
+
+  worst
 }
 
 fn Planner.demands(self, change: Change) -> List<rules.Demand> {

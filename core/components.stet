@@ -10,6 +10,8 @@ pub data Component {
   kind: Text = "",
   // The components that this one relies on. Their steps come before its own.
   depends_on: List<Text> = [],
+  // Whether it's out of service, so that its steps don't count against a split's limit.
+  drained: Bool = false,
 }
 
 pub type Components { pub readonly ordered: List<Component>, positions: Map<Text, Size> }

@@ -1,23 +1,26 @@
 // The most disruptive thing that each action leads to, once it has spread as far as it goes.
+// Actions spread through drained components, but only those in service can have a peak.
 
 import ./actions { Actions }
 import ./components { Component, Components }
 
-// The most disruptive action that something requires, and a component that would need it.
+// The most disruptive action that something requires, and a component in service that needs it.
 pub data Peak { component: Text, action: Text, disruption: Int }
 
 // `downstream` goes by component and then by action. It only has the actions that lead to something
-// worse than themselves.
-pub type Peaks { downstream: Map<Text, Map<Text, Peak>> }
+// worse than themselves, or, on a drained component, to anything on one in service.
+pub type Peaks { downstream: Map<Text, Map<Text, Peak>>, drained: Set<Text> }
 
 pub fn Peaks.new(actions: Actions, components: Components) -> Peaks {
   claim result.is_complete(actions, components)
   claim result.are_real(actions, components)
   claim actions.can_list_spreads()
 
+  drained = Set.of(components.ordered.filter(each => each.drained).map(each => each.name))
+
   // Dependents come first, so a component's own peaks are final by the time that it's reached.
   spreading = actions.spreading_pairs()
-  var peaks = Peaks { downstream: Map() }
+  var peaks = Peaks { downstream: Map(), drained }
   for at, component in reverse components.ordered {
     invariant peaks.has_own_disruption(actions)
     invariant every done in components.ordered[at..] {
@@ -56,7 +59,7 @@ fn Peaks.pass_up(
   claim @is_passed_up(actions, dependent, action, spread)
   claim @only_rose_at(actions, old self, dependent.depends_on)
 
-  peak = @of(actions, dependent.name, spread)
+  peak = @of(actions, dependent.name, spread) else return
   prove leads_to(actions, components, dependent.name, spread, peak)
   prove every name in dependent.depends_on { leads_to(actions, components, name, action, peak) }
   for at, dependency in dependent.depends_on {
@@ -66,16 +69,27 @@ fn Peaks.pass_up(
       @height(actions, done, action) >= peak.disruption
     }
 
-    if peak.disruption > @of(actions, dependency, action).disruption {
-      @downstream.get_or_insert(dependency, Map())[action] = peak
-    }
+    known = @disruption(actions, dependency, action)
+    if known is some(highest) and highest >= peak.disruption { continue }
+    @downstream.get_or_insert(dependency, Map())[action] = peak
   }
 }
 
-// The worst that comes of doing an action to a component, which may be that action itself.
-pub fn Peaks.of(self, actions: Actions, component: Str, action: Str) -> Peak {
+// The worst that comes of doing an action to a component, which may be that action itself. Returns
+// none if nothing comes of it on any component in service.
+pub fn Peaks.of(self, actions: Actions, component: Str, action: Str) -> Peak? {
   if @downstream.get(component) is some(worse) and worse.get(action) is some(peak) { return peak }
+  if @drained.has(component) { return none }
   Peak { component, action, disruption: actions.disruption(action) }
+}
+
+// The disruption of the peak that `of` returns, found without copying its names.
+fn Peaks.disruption(self, actions: Actions, component: Str, action: Str) -> Int? {
+  if @downstream.get(component) is some(worse) and worse.get(action) is some(peak) {
+    return peak.disruption
+  }
+
+  if @drained.has(component) { none } else { actions.disruption(action) }
 }
 
 // How disruptive the peak of an action on a component is.

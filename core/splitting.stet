@@ -7,7 +7,7 @@ import ./plans { Blocker, Deferred }
 
 pub data Parts { fitting: List<Change>, deferred: List<Deferred> }
 
-// `peaks` has each change's own worst action, or none if it needs no action.
+// `peaks` has each change's own worst action, or none if it needs none on a component in service.
 pub fn divide(batch: [Change], peaks: [Peak?], groups: Groups, limit: Int) -> Parts {
   proved require peaks.size == batch.size, groups.labels.size == batch.size
   claim result.divides(batch, peaks, groups.labels, limit, batch.size)
