@@ -126,6 +126,20 @@ fn check_many_hosts() {
   check(split.deferred.size == changes.size, "the many hosts")
 }
 
+// Every change spreads to the end of the chain, so that one component can hold them all back.
+fn check_drained(changes: [Change]) {
+  var declared = components().map(each => Component { ..each, drained: true })
+  all_drained = Planner.new(policy(), declared)
+  whole = timed("plan_within with all drained", () => all_drained.plan_within(changes, -1))
+  check(whole.deferred.is_empty() and whole.now.steps.size == component_count, "all drained")
+
+  declared[0].drained = false
+  planner = timed("Planner.new with one in service", () => Planner.new(policy(), declared))
+  split = timed("plan_within with one in service", () => planner.plan_within(changes, 0))
+  held_back = split.deferred.count(each => each.peak.component == "part0")
+  check(held_back == changes.size, "one in service")
+}
+
 fn main() {
   declared = components()
   changes = batch()
@@ -148,4 +162,5 @@ fn main() {
   check_long_path_and_scale()
   check_large_groups()
   check_many_hosts()
+  check_drained(changes)
 }

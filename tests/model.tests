@@ -4,7 +4,7 @@ import impact {
   Action, Cause, Change, Component, Deferred, Link, Member, Order, Plan, Planner, Reason, Rule,
   Step, Value, ValueTest,
 }
-import ./worlds { World, random_linked_world, random_world }
+import ./worlds { World, random_drained_world, random_linked_world, random_world }
 
 // A component and an action.
 type Job = (Text, Text)
@@ -259,8 +259,14 @@ fn does(world: World, step: Step, job: Job) -> Bool {
   step.component == job.0 and covers(world, step.action, job.1)
 }
 
+fn is_in_service(world: World, name: Str) -> Bool { not component_named(world, name).drained }
+
+fn jobs_in_service(world: World, batch: [Change]) -> List<Job> {
+  all_jobs(world, batch).filter(job => is_in_service(world, job.0))
+}
+
 fn worst(world: World, batch: [Change]) -> Int? {
-  all_jobs(world, batch).map(job => action_named(world, job.1).disruption).max()
+  jobs_in_service(world, batch).map(job => action_named(world, job.1).disruption).max()
 }
 
 // Checks that the peak is the worst that comes of this change alone.
@@ -268,7 +274,7 @@ fn check_peak(world: World, deferred: Deferred, change: Change) {
   peak = deferred.peak
   expect peak.disruption == worst(world, [change])
   expect peak.disruption == action_named(world, peak.action).disruption
-  expect all_jobs(world, [change]).has((peak.component, peak.action))
+  expect jobs_in_service(world, [change]).has((peak.component, peak.action))
 }
 
 test "without links, a change is held back exactly when it would break the limit" {
@@ -373,12 +379,12 @@ fn check_explanation(world: World, all: [Tie], group: [Int], deferred: Deferred)
     == names.filter(name => all.any(tie => tie.link == name and group.has(tie.a)))
 }
 
-test "a change is held back exactly when its group would break the limit, and says why" {
-  world = random_linked_world(each(0..1000))
-  limit = each(-1..3)
+fn check_split(world: World, limit: Int) {
   split = Planner.new(world.policy, world.components).plan_within(world.batch, limit)
   check_plan(world, split.now)
-  expect split.now.steps.all(step => step.disruption <= limit)
+  for step in split.now.steps {
+    if is_in_service(world, step.component) { expect step.disruption <= limit }
+  }
 
   all = all_ties(world)
   var fitting = List<Change>(), held_back = List<Change>()
@@ -394,4 +400,29 @@ test "a change is held back exactly when its group would break the limit, and sa
 
   expect exactly(split.now.changes) == exactly(fitting)
   expect exactly(split.deferred.map(deferred => deferred.change)) == exactly(held_back)
+}
+
+test "a change is held back exactly when its group would break the limit, and says why" {
+  check_split(random_linked_world(each(0..1000)), each(-1..3))
+}
+
+test "only what happens to components in service holds a change back" {
+  check_split(random_drained_world(each(0..1000)), each(-1..3))
+}
+
+test "draining one more component defers nothing new, and leaves the whole plan as it was" {
+  world = random_drained_world(each(0..1000))
+  var more_drained = copy world.components
+  more_drained[each(0..more_drained.size)].drained = true
+  before = Planner.new(world.policy, world.components)
+  after = Planner.new(world.policy, more_drained)
+
+  (plan, same) = (before.plan(world.batch), after.plan(world.batch))
+  expect same.steps == plan.steps and same.policy_actions == plan.policy_actions
+  expect exactly(same.changes) == exactly(plan.changes)
+
+  for limit in -1..5 {
+    going = exactly(after.plan_within(world.batch, limit).now.changes)
+    expect exactly(before.plan_within(world.batch, limit).now.changes).all(each => going.has(each))
+  }
 }

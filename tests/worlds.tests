@@ -136,3 +136,12 @@ pub fn random_linked_world(seed: Int) -> World {
   world.policy.links = links
   world
 }
+
+// The same system as `random_linked_world` makes, with each component drained or not at random.
+// Half of these systems have no links.
+pub fn random_drained_world(seed: Int) -> World {
+  var world = random_linked_world(seed), rng = random.new(u64(seed) << 32)
+  if rng.below(2) == 0 { world.policy.links = [] }
+  for edit component in world.components { component.drained = rng.below(5) < 2 }
+  world
+}
