@@ -92,6 +92,21 @@ pub proof fn steps_are_as_declared(
   }
 }
 
+// A step can go over the limit only on a component that the caller declared drained.
+pub proof fn only_drained_steps_are_exempt(
+  planner: Planner,
+  policy: Policy,
+  declared: [Component],
+  plan: Plan,
+  limit: Int,
+) {
+  require planner.is_built_from(policy, declared)
+  claim planner.is_within(plan, limit) == every step in plan.steps {
+    step.disruption <= limit
+      or any component in declared { component.name == step.component and component.drained }
+  }
+}
+
 // A field whose value stays exactly as it was is no step's cause, whatever "the same" means.
 pub proof fn unchanged_fields_cause_nothing(planner: Planner, plan: Plan, at: Size) {
   require planner.is_sound(plan)
@@ -140,7 +155,7 @@ pub proof fn untied_changes_stand_alone(planner: Planner, batch: [Change], at: S
 }
 
 // No change waits for nothing: any plan that has a deferred change's whole group has a step over
-// the limit. That step does the job of the peak that was reported.
+// the limit on a component in service. That step does the job of the peak that was reported.
 pub proof fn deferring_was_needed(
   planner: Planner,
   batch: [Change],
@@ -157,7 +172,7 @@ pub proof fn deferring_was_needed(
   }
 
   claim does(planner.actions, plan.steps, deferred.peak.component, deferred.peak.action)
-  claim any step in plan.steps { step.disruption > limit }
+  claim not planner.is_within(plan, limit)
 
   prove every change in plan.changes {
     every demand: rules.Demand {
@@ -176,6 +191,7 @@ pub proof fn deferring_was_needed(
 spec fn reaches(planner: Planner, plan: Plan, peak: Peak) -> Bool {
   any step in plan.steps {
     step.component == peak.component
+      and not planner.components.is_drained(step.component)
       and planner.actions.covers(step.action, peak.action)
       and step.disruption >= peak.disruption
   }

@@ -110,9 +110,7 @@ pub fn Planner.plan(self, batch: [Change]) -> Plan fails BatchError {
 pub fn Planner.plan_within(self, batch: [Change], limit: Int) -> Split fails BatchError {
   claim succeeds == @is_valid(batch)
   claim if succeeds { @is_sound(result.now) }
-  claim if succeeds {
-    every step in result.now.steps { step.disruption <= limit }
-  }
+  claim if succeeds { @is_within(result.now, limit) }
 
   // The two parts have all of the batch between them, in its order.
   claim if succeeds { @has_all_that_go_now(batch, limit, result.now.changes) }
@@ -122,7 +120,9 @@ pub fn Planner.plan_within(self, batch: [Change], limit: Int) -> Split fails Bat
 
   Parts { fitting, deferred } = @divide_checked(batch, limit)
   now = @plan_checked(fitting)
-  prove every i in 0..now.steps.size { now.steps[i].disruption <= limit } by {
+  prove every i in 0..now.steps.size {
+    @components.is_drained(now.steps[i].component) or now.steps[i].disruption <= limit
+  } by {
     stays_under(self, now, limit, i)
   }
 
@@ -194,8 +194,20 @@ fn Planner.peak(self, change: Change) -> Peak? {
 
   claim if result is some(peak) { @brings_about(change, peak) }
 
+  demands = @demands(change)
   var worst: Peak? = none
-  for demand in @demands(change) {
+  for at, demand in demands {
+    invariant every done in demands[..at] {
+      @peaks.height(@actions, change.component, done.action)
+        <= (worst?.disruption else Int.min_value())
+    }
+
+    invariant if worst is some(found) {
+      @brings_about(change, found) and any done in demands[..at] {
+        @peaks.height(@actions, change.component, done.action) == found.disruption
+      }
+    }
+
     peak = @peaks.of(@actions, change.component, demand.action) else continue
     if worst is some(highest) and highest.disruption >= peak.disruption { continue }
     worst = peak
@@ -306,6 +318,12 @@ spec fn Planner.is_sound(self, plan: Plan) -> Bool {
         }
       }
     }
+}
+
+spec fn Planner.is_within(self, plan: Plan, limit: Int) -> Bool {
+  every step in plan.steps {
+    @components.is_drained(step.component) or step.disruption <= limit
+  }
 }
 
 spec fn Planner.fits(self, change: Change, limit: Int) -> Bool {

@@ -79,6 +79,12 @@ fn Components.add(edit self, component: Component) {
 
 pub fn Components.get(self, name: Str) -> read Component? { @ordered[try @positions.get(name)] }
 
+pub fn Components.drained_names(self) -> Set<Text> {
+  claim every name: Text { result.has(name) == @is_drained(name) }
+
+  Set.of(@ordered.filter_map(each => if each.drained { each.name } else { none }))
+}
+
 // Whether a component of this name is one of the first `count` in order.
 pub spec fn Components.is_among_first(self, name: Str, count: Int) -> Bool {
   @positions.get(name) is some(at) and at < count
@@ -86,6 +92,10 @@ pub spec fn Components.is_among_first(self, name: Str, count: Int) -> Bool {
 
 pub spec fn Components.depends_on(self, dependent: Str, dependency: Str) -> Bool {
   @get(dependent) is some(component) and component.depends_on.has(dependency)
+}
+
+pub spec fn Components.is_drained(self, name: Str) -> Bool {
+  @get(name) is some(component) and component.drained
 }
 
 // Where a component comes in `ordered`.
@@ -112,5 +122,6 @@ pub spec fn Components.is_built_from(self, declared: [Component]) -> Bool {
 spec fn Components.describes(self, component: Component) -> Bool {
   @get(component.name) is some(found)
     and found.kind == component.kind
+    and found.drained == component.drained
     and every name: Text { found.depends_on.has(name) == component.depends_on.has(name) }
 }

@@ -16,18 +16,19 @@ pub fn Peaks.new(actions: Actions, components: Components) -> Peaks {
   claim result.are_real(actions, components)
   claim actions.can_list_spreads()
 
-  drained = Set.of(components.ordered.filter(each => each.drained).map(each => each.name))
-
   // Dependents come first, so a component's own peaks are final by the time that it's reached.
   spreading = actions.spreading_pairs()
-  var peaks = Peaks { downstream: Map(), drained }
+  var peaks = Peaks { downstream: Map(), drained: components.drained_names() }
   for at, component in reverse components.ordered {
     invariant peaks.has_own_disruption(actions)
+    invariant peaks.are_real(actions, components)
     invariant every done in components.ordered[at..] {
       every pair in spreading { peaks.is_passed_up(actions, done, pair.0, pair.1) }
     }
 
     for count, (action, spread) in spreading {
+      invariant peaks.are_real(actions, components)
+      invariant peaks.has_own_disruption(actions)
       invariant every done in components.ordered[at + 1..] {
         every pair in spreading { peaks.is_passed_up(actions, done, pair.0, pair.1) }
       }
@@ -92,16 +93,18 @@ fn Peaks.disruption(self, actions: Actions, component: Str, action: Str) -> Int?
   if @drained.has(component) { none } else { actions.disruption(action) }
 }
 
-// How disruptive the peak of an action on a component is.
+// The lowest limit that an action on a component fits under, which is any if it has no peak.
 pub spec fn Peaks.height(self, actions: Actions, component: Str, action: Str) -> Int {
   if @downstream.get(component) is some(worse) and worse.get(action) is some(peak) {
     return peak.disruption
   }
 
+  if @drained.has(component) { return Int.min_value() }
   if actions.has(action) { actions.disruption(action) } else { 0 }
 }
 
-// No peak is lower than its own action, or than the peak of anything that the action spreads.
+// No peak is lower than its own action on a component in service, or than the peak of anything that
+// the action spreads.
 pub spec fn Peaks.is_complete(self, actions: Actions, components: Components) -> Bool {
   @has_own_disruption(actions) and every component in components.ordered {
     every action: Text {
@@ -117,7 +120,7 @@ pub spec fn Peaks.is_complete(self, actions: Actions, components: Components) ->
 spec fn Peaks.has_own_disruption(self, actions: Actions) -> Bool {
   every component: Text {
     every action: Text {
-      if actions.has(action) {
+      if actions.has(action) and not @drained.has(component) {
         @height(actions, component, action) >= actions.disruption(action)
       }
     }
@@ -150,10 +153,10 @@ spec fn Peaks.stored(self, component: Str, action: Str) -> Peak? {
   (try @downstream.get(component)).get(action)
 }
 
-// No peak is made up.
+// No peak is made up, and the components that are passed over are just the drained ones.
 pub spec fn Peaks.are_real(self, actions: Actions, components: Components) -> Bool {
   every component: Text {
-    every action: Text {
+    @drained.has(component) == components.is_drained(component) and every action: Text {
       if @stored(component, action) is some(peak) {
         leads_to(actions, components, component, action, peak)
       }
@@ -162,6 +165,7 @@ pub spec fn Peaks.are_real(self, actions: Actions, components: Components) -> Bo
 }
 
 // The peak is this action on this component, or is reached from it by spreading to dependents.
+// Either way, its own component is in service.
 pub spec fn leads_to(
   actions: Actions,
   components: Components,
@@ -172,6 +176,7 @@ pub spec fn leads_to(
   decreases components.ordered.size - components.position(component)
 
   (peak.component == component
+      and not components.is_drained(component)
       and peak.action == action
       and actions.has(action)
       and peak.disruption == actions.disruption(action))
