@@ -5,9 +5,9 @@
 
 pub module
 
-part declarations, split_proofs
+part declarations, draining_proofs, split_proofs
 
-import ./core/actions { Actions }
+import ./core/actions { Actions, stronger_does_no_less }
 import ./core/changes
 import ./core/components { Components }
 import ./core/conditions
@@ -16,7 +16,9 @@ import ./core/guarantees {
   does, has_dependencies_first, has_no_covered_step, is_called_for, is_in_order, is_kept_up, is_met,
   is_spread_by, passed_on_is_done,
 }
-import ./core/links { Links, are_grouped, are_tied, is_untied, untied_is_alone }
+import ./core/links {
+  Links, are_grouped, are_tied, groups_ignore_draining, is_untied, untied_is_alone,
+}
 import ./core/paths { join_path, path_names, split_path }
 import ./core/peaks { Peaks, leads_to }
 import ./core/plans
@@ -78,6 +80,7 @@ pub type Planner {
 
 pub fn Planner.new(policy: Policy, declared: [Component]) -> Planner fails SetupError {
   claim if succeeds { result.is_built_from(policy, declared) }
+  claim if succeeds { result.has_actions_of(policy) }
   claim if succeeds {
     every rule in policy.rules { rule.order.lists_nothing_twice() }
   }
@@ -256,6 +259,11 @@ spec fn Planner.is_built_from(self, policy: Policy, declared: [Component]) -> Bo
     and @rules.default == policy.default
     and identical(@links.declared(), policy.links)
     and @components.is_built_from(declared)
+}
+
+// So two planners that have the same policy have identical tables of actions.
+spec fn Planner.has_actions_of(self, policy: Policy) -> Bool {
+  Actions.new(policy.actions) returns known and identical(@actions, known)
 }
 
 // Every change is to a declared component, and no two are to the same field, in any spelling.

@@ -245,3 +245,11 @@ spec fn Actions.describes(self, action: Action, position: Int) -> Bool {
         == (action.spreads.has(other) or any weaker in action.covers { @passes_on(weaker, other) })
     }
 }
+
+pub proof fn stronger_does_no_less(actions: Actions, stronger: Str, action: Str) {
+  require actions.has(action), actions.covers(stronger, action)
+  claim actions.has(stronger) and actions.disruption(stronger) >= actions.disruption(action)
+  claim every spread: Text {
+    if actions.passes_on(action, spread) { actions.passes_on(stronger, spread) }
+  }
+}

@@ -110,6 +110,15 @@ pub spec fn Components.relies_on(self, dependent: Str, dependency: Str) -> Bool 
     and any name in component.depends_on { name == dependency or @relies_on(name, dependency) }
 }
 
+// Both have the same components, with the same kinds and dependencies, whichever are drained.
+pub spec fn Components.is_like(self, other: Components) -> Bool {
+  every name: Text {
+    @get(name)?.kind == other.get(name)?.kind and every dependency: Text {
+      @depends_on(name, dependency) == other.depends_on(name, dependency)
+    }
+  }
+}
+
 // The tables have the declared components and no others.
 pub spec fn Components.is_built_from(self, declared: [Component]) -> Bool {
   (every component in declared { @describes(component) }) and every name: Text {

@@ -1,0 +1,142 @@
+// Compares two planners whose declarations differ only in which components are drained.
+
+part of impact
+
+// Draining components never defers a change that would otherwise have gone now.
+pub proof fn draining_defers_nothing(
+  before: Planner,
+  after: Planner,
+  policy: Policy,
+  declared: [Component],
+  redeclared: [Component],
+  batch: [Change],
+  at: Size,
+) {
+  require before.is_made_from(policy, declared), after.is_made_from(policy, redeclared)
+  require differ_only_in_draining(declared, redeclared)
+  require every index, component in declared {
+    if component.drained { redeclared[index].drained }
+  }
+
+  claim every limit: Int {
+    if before.goes_now(batch, at, limit) { after.goes_now(batch, at, limit) }
+  }
+
+  planners_are_alike(before, after, policy, declared, redeclared)
+  prove drains_no_less(after.components, before.components)
+  prove every other in 0..batch.size {
+    before.groups_together(batch, at, other) == after.groups_together(batch, at, other)
+  } by {
+    groups_ignore_draining(policy.links, before.components, after.components, batch, at, other)
+  }
+
+  prove every change in batch {
+    every limit: Int {
+      if before.fits(change, limit) { after.fits(change, limit) }
+    }
+  } by {
+    still_fits(before, after, change, limit)
+  }
+}
+
+// `Planner.new` claims this.
+spec fn Planner.is_made_from(self, policy: Policy, declared: [Component]) -> Bool {
+  @is_built_from(policy, declared) and @has_actions_of(policy)
+}
+
+spec fn differ_only_in_draining(declared: [Component], redeclared: [Component]) -> Bool {
+  declared.size == redeclared.size and every at, component in declared {
+    identical(redeclared[at], Component { ..component, drained: redeclared[at].drained })
+  }
+}
+
+spec fn Planner.is_like(self, other: Planner) -> Bool {
+  identical(@actions, other.actions)
+    and @components.is_like(other.components)
+    and every change: Change {
+      every demand: rules.Demand {
+        @calls_for(change, demand) == other.calls_for(change, demand)
+      }
+    }
+}
+
+spec fn drains_no_less(after: Components, before: Components) -> Bool {
+  every name: Text {
+    if before.is_drained(name) { after.is_drained(name) }
+  }
+}
+
+proof fn planners_are_alike(
+  before: Planner,
+  after: Planner,
+  policy: Policy,
+  declared: [Component],
+  redeclared: [Component],
+) {
+  require before.is_made_from(policy, declared), after.is_made_from(policy, redeclared)
+  require differ_only_in_draining(declared, redeclared)
+  claim before.is_like(after)
+
+  prove before.components.is_like(after.components)
+  prove every change: Change {
+    every demand: rules.Demand {
+      before.calls_for(change, demand) == after.calls_for(change, demand)
+    }
+  } by {
+    unfold before.calls_for(change, demand)
+    unfold after.calls_for(change, demand)
+  }
+}
+
+// Each peak after draining is on a component that was in service before, so it counted then too.
+proof fn still_fits(before: Planner, after: Planner, change: Change, limit: Int) {
+  require before.is_like(after), drains_no_less(after.components, before.components)
+  require before.fits(change, limit), limit >= Int.min_value()
+  claim after.fits(change, limit)
+
+  prove every action: Text {
+    every peak: Peak {
+      if leads_to(after.actions, after.components, change.component, action, peak) {
+        before.peaks.height(before.actions, change.component, action) >= peak.disruption
+      }
+    }
+  } by {
+    peak_counted_before(before, after, change.component, action, action, peak)
+  }
+}
+
+// An action that covers `action` spreads all that it does, so its height follows the same route.
+proof fn peak_counted_before(
+  before: Planner,
+  after: Planner,
+  component: Str,
+  stronger: Str,
+  action: Str,
+  peak: Peak,
+) {
+  require identical(before.actions, after.actions), before.components.is_like(after.components)
+  require drains_no_less(after.components, before.components)
+  require before.actions.covers(stronger, action)
+  require leads_to(after.actions, after.components, component, action, peak)
+  decreases after.components.ordered.size - after.components.position(component)
+  claim before.peaks.height(before.actions, component, stronger) >= peak.disruption
+
+  stronger_does_no_less(before.actions, stronger, action)
+  prove every dependent in after.components.ordered {
+    every spread: Text {
+      if dependent.depends_on.has(component)
+          and after.actions.passes_on(action, spread)
+          and leads_to(after.actions, after.components, dependent.name, spread, peak) {
+        before.peaks.height(before.actions, component, stronger) >= peak.disruption
+      }
+    }
+  } by {
+    prove before.actions.passes_on(stronger, spread)
+    prove after.components.depends_on(dependent.name, component)
+    prove before.components.depends_on(dependent.name, component)
+    if before.actions.spreads(stronger).first_where(each => before.actions.covers(each, spread))
+        is some(next) {
+      peak_counted_before(before, after, dependent.name, next, spread, peak)
+    }
+  }
+}
