@@ -39,6 +39,51 @@ pub proof fn draining_defers_nothing(
   }
 }
 
+// Whichever components are drained, a batch's plan has the same actions on the same components.
+pub proof fn draining_changes_no_step(
+  before: Planner,
+  after: Planner,
+  policy: Policy,
+  declared: [Component],
+  redeclared: [Component],
+  plan: Plan,
+  replanned: Plan,
+  at: Size,
+) {
+  require before.is_made_from(policy, declared), after.is_made_from(policy, redeclared)
+  require differ_only_in_draining(declared, redeclared)
+  require before.is_sound(plan),
+    after.is_sound(replanned),
+    identical(plan.changes, replanned.changes)
+  require at < plan.steps.size
+
+  spec step = plan.steps[at]
+
+  claim any other in replanned.steps {
+    other.component == step.component
+      and other.action == step.action
+      and other.disruption == step.disruption
+  }
+
+  // Each plan covers the other's steps, and no two actions cover each other.
+  planners_are_alike(before, after, policy, declared, redeclared)
+  step_is_covered(before, after, plan, replanned, at)
+  if replanned.steps.find_where(
+    other => other.component == step.component and before.actions.covers(other.action, step.action)
+  ) is some(found) {
+    step_is_covered(after, before, replanned, plan, found)
+    cover = replanned.steps[found].action
+    if plan.steps.find_where(
+      other => other.component == step.component and before.actions.covers(other.action, cover)
+    ) is some(back) {
+      stronger_does_no_less(before.actions, plan.steps[back].action, cover)
+      prove back == at
+    }
+
+    covers_one_way(before.actions, policy.actions, step.action, cover)
+  }
+}
+
 // `Planner.new` claims this.
 spec fn Planner.is_made_from(self, policy: Policy, declared: [Component]) -> Bool {
   @is_built_from(policy, declared) and @has_actions_of(policy)
@@ -138,5 +183,63 @@ proof fn peak_counted_before(
         is some(next) {
       peak_counted_before(before, after, dependent.name, next, spread, peak)
     }
+  }
+}
+
+// A step comes of a change, which both plans have, or of an earlier step, which both cover.
+proof fn step_is_covered(one: Planner, other: Planner, plan: Plan, replanned: Plan, at: Int) {
+  require one.is_like(other), identical(plan.changes, replanned.changes)
+  require one.has_only_real_causes(plan), has_dependencies_first(one.components, plan.steps)
+  require other.is_sound(replanned), 0 <= at < plan.steps.size
+  decreases at
+  claim does(other.actions, replanned.steps, plan.steps[at].component, plan.steps[at].action)
+
+  step = plan.steps[at]
+  if step.causes.first_where(cause => cause.needs == step.action) is some(cause) {
+    match cause.origin {
+      :change(index, reason) => {
+        prove one.is_demanded_by(plan.changes, step.component, cause)
+        prove other.calls_for(replanned.changes[index], rules.Demand {
+          action: cause.needs,
+          reason,
+        })
+      }
+      :step(earlier) => {
+        prove is_spread_by(one.actions, one.components, plan.steps, step.component, cause)
+        step_is_covered(one, other, plan, replanned, earlier)
+        source = plan.steps[earlier]
+        spread_is_done(
+          other, replanned, source.component, source.action, step.component, step.action,
+        )
+      }
+    }
+  }
+}
+
+proof fn spread_is_done(
+  planner: Planner,
+  plan: Plan,
+  component: Str,
+  action: Str,
+  dependent: Str,
+  need: Str,
+) {
+  require every each in planner.components.ordered { is_kept_up(planner.actions, plan.steps, each) }
+  require does(planner.actions, plan.steps, component, action)
+  require planner.components.depends_on(dependent, component),
+    planner.actions.passes_on(action, need)
+  claim does(planner.actions, plan.steps, dependent, need)
+
+  if plan.steps.find_where(
+    step => step.component == component and planner.actions.covers(step.action, action)
+  ) is some(at) {
+    stronger_does_no_less(planner.actions, plan.steps[at].action, action)
+    passed_on_is_done(
+      planner.actions,
+      plan.steps,
+      planner.components.ordered[planner.components.position(dependent)],
+      at,
+      need,
+    )
   }
 }

@@ -7,7 +7,7 @@ pub module
 
 part declarations, draining_proofs, split_proofs
 
-import ./core/actions { Actions, stronger_does_no_less }
+import ./core/actions { Actions, covers_one_way, stronger_does_no_less }
 import ./core/changes
 import ./core/components { Components }
 import ./core/conditions

@@ -249,7 +249,24 @@ spec fn Actions.describes(self, action: Action, position: Int) -> Bool {
 pub proof fn stronger_does_no_less(actions: Actions, stronger: Str, action: Str) {
   require actions.has(action), actions.covers(stronger, action)
   claim actions.has(stronger) and actions.disruption(stronger) >= actions.disruption(action)
+  claim every weaker: Text {
+    if actions.covers(action, weaker) { actions.covers(stronger, weaker) }
+  }
+
   claim every spread: Text {
     if actions.passes_on(action, spread) { actions.passes_on(stronger, spread) }
+  }
+}
+
+pub proof fn covers_one_way(actions: Actions, declared: [Action], a: Str, b: Str) {
+  require actions.is_built_from(declared), actions.covers(a, b), actions.covers(b, a)
+  claim a == b
+
+  // Otherwise `a` would cover `b` through a weaker action, which would then cover `a`.
+  if a != b and declared.find_where(each => each.name == a) is some(at) {
+    prove actions.describes(declared[at], at)
+    if declared[at].covers.first_where(each => actions.covers(each, b)) is some(weaker) {
+      stronger_does_no_less(actions, weaker, b)
+    }
   }
 }
