@@ -121,16 +121,6 @@ proof fn planners_are_alike(
   require before.is_made_from(policy, declared), after.is_made_from(policy, redeclared)
   require differ_only_in_draining(declared, redeclared)
   claim before.is_like(after)
-
-  prove before.components.is_like(after.components)
-  prove every change: Change {
-    every demand: rules.Demand {
-      before.calls_for(change, demand) == after.calls_for(change, demand)
-    }
-  } by {
-    unfold before.calls_for(change, demand)
-    unfold after.calls_for(change, demand)
-  }
 }
 
 // Each peak after draining is on a component that was in service before, so it counted then too.

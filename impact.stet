@@ -200,6 +200,7 @@ fn Planner.peak(self, change: Change) -> Peak? {
   demands = @demands(change)
   var worst: Peak? = none
   for at, demand in demands {
+    // `worst` is the highest peak of the demands so far.
     invariant every done in demands[..at] {
       @peaks.height(@actions, change.component, done.action)
         <= (worst?.disruption else Int.min_value())

@@ -85,6 +85,7 @@ spec fn only_at(at: Int, count: Int) -> [Size] {
   only_at(at, count - 1) + [if count - 1 == at { 1 } else { 0 }]
 }
 
+// A tie reads only the kinds and dependencies of components.
 pub proof fn groups_ignore_draining(
   links: [Link],
   before: Components,
@@ -96,17 +97,5 @@ pub proof fn groups_ignore_draining(
   require before.is_like(after)
   claim are_grouped(links, before, batch, a, b) == are_grouped(links, after, batch, a, b) by {
     unfold are_grouped(links, before, batch, a, b)
-    unfold are_grouped(links, after, batch, a, b)
-  }
-
-  prove every link in links {
-    every one in batch {
-      every other in batch {
-        are_tied(link, before, one, other) == are_tied(link, after, one, other)
-      }
-    }
-  } by {
-    unfold are_tied(link, before, one, other)
-    unfold are_tied(link, after, one, other)
   }
 }

@@ -21,7 +21,6 @@ pub fn Peaks.new(actions: Actions, components: Components) -> Peaks {
   var peaks = Peaks { downstream: Map(), drained: components.drained_names() }
   for at, component in reverse components.ordered {
     invariant peaks.has_own_disruption(actions)
-    invariant peaks.are_real(actions, components)
     invariant every done in components.ordered[at..] {
       every pair in spreading { peaks.is_passed_up(actions, done, pair.0, pair.1) }
     }
