@@ -51,7 +51,7 @@ demo/main.stet is a slightly larger program.
 |-|-|
 | `Planner.new(policy, components)` | Checks the declarations. It fails with a `SetupError` for a repeated or unknown name, a cycle of covers or dependencies, an action that's less disruptive than one it covers, a bound that can't be compared, a scale that lists a text twice, or a link with too few members or a negative count of shared names. |
 | `planner.plan(batch)` | Returns the `changes` and the `steps`. Each step has a `component`, an `action`, its `disruption` and its `causes`. It fails with a `BatchError` for an unknown component, or a field that's changed twice. |
-| `planner.plan_within(batch, limit)` | Returns `now`, the plan for the changes that need no action over the limit on any component, and `deferred`, the other changes, each with the worst action that holds it back. [Linked](#links) changes go now together, or are deferred together. It fails as `plan` does. |
+| `planner.plan_within(batch, limit)` | Returns `now`, the plan for the changes that need no action over the limit on any component that isn't [drained](#draining), and `deferred`, the other changes, each with the worst action that holds it back. [Linked](#links) changes go now together, or are deferred together. It fails as `plan` does. |
 | `plan.changes_behind(step_index)` | Returns the indexes in `plan.changes` of those that lead to a step: each needs something that the step does, directly or by what its own action spreads. |
 | `path_of(names)` | Makes a path from a list of names, escaping every dot and backslash. No names make the empty path. It leaves `*` and `?` alone, so in a pattern they'd still be wildcards. |
 
@@ -130,10 +130,40 @@ A member selects changes by `path`, `except` and `kind`, as a rule does, and its
 
 With `shared_names: n`, a link ties two changes only if both paths have at least n names, and their first n are the same. So 2 ties `hosts.*.cert` and `hosts.*.key` host by host.
 
-- Ties go both ways, and chain into groups, even through different links. A whole group is deferred if any change in it needs an action over the limit.
+- Ties go both ways, and chain into groups, even through different links. A whole group is deferred if any change in it needs an action over the limit on a component in service.
 - A link's fields needn't all change. A harmless change is tied like any other, but one whose two values are the same is tied to nothing.
 - A deferred change that's as disruptive as any in its group has its own worst action as its `peak`, and its `waits_for` is none.
 - Every other one waits for the group's most disruptive change, the earliest in the batch among equals, and has that change's `peak`. Its `waits_for` has that `change`, and as `links` the names of all that tie two changes of the group, in declared order.
+
+## Draining
+To let a component that's out of service take disruptive changes while the others keep a low limit, declare it with `drained: true`. A component is in service otherwise. Any number may be drained. To drain one or put it back, make a new planner.
+
+```stet
+import local/impact { Action, Change, Component, Planner, Policy }
+
+fn main() {
+  actions = [Action { name: "replace", disruption: 3 }]
+  components = [Component { name: "db" }, Component { name: "standby", drained: true }]
+  planner = Planner.new(Policy { actions, rules: [], default: "replace" }, components)
+
+  batch = [
+    Change { component: "db", path: "disk", before: :int(1), after: :int(2) },
+    Change { component: "standby", path: "disk", before: :int(1), after: :int(2) },
+  ]
+
+  split = planner.plan_within(batch, 1)
+  for step in split.now.steps { Console.print("Now: {step.action} {step.component}") }
+  for deferred in split.deferred { Console.print("Later: {deferred}") }
+}
+```
+```text
+Now: replace standby
+Later: db disk: 1 -> 2 needs replace of db (disruption 3)
+```
+
+- Steps on a drained component don't count against the limit, even if they spread from elsewhere. A change's worst action is chosen only among components in service, both for its `peak` and to compare it with the others of its group.
+- So a change to a drained component goes now, however disruptive it is there. **It's still deferred if it spreads an action over the limit to a component in service, or if it's linked to a change that's deferred.**
+- Otherwise a drained component is planned like any other. It gets the same steps, with their declared disruptions, and they spread to its dependents. Draining doesn't affect `plan`.
 
 ## What's proved
 For every policy, set of components and batch, in the plans from both `plan` and `plan_within`:
@@ -146,24 +176,27 @@ For every policy, set of components and batch, in the plans from both `plan` and
 - Whatever a step spreads is covered on every direct dependent.
 - A component's steps come after those of all that it depends on, even through components that have no step. Among themselves, they're in the order in which you declared the actions.
 - Every cause is real, and every step's action is exactly what one of its causes needs.
-- The rules, the default, the kinds, the dependencies, the disruptions and what each action covers and spreads are those that you declared.
+- The rules, the default, the kinds, the dependencies, which components are drained, the disruptions and what each action covers and spreads are those that you declared.
 - A batch is refused only for an unknown component or a field that's changed twice, and always for those. A field is known by its names, however its path is spelled.
 
 And for `plan_within`:
-- It plans no step over the limit, and puts each change in exactly one of its two parts, in the batch's order.
+- It plans no step over the limit on a component in service, and puts each change in exactly one of its two parts, in the batch's order.
 - Two changes that a link ties are always in the same part. What a link ties is as described above, for its members, reach and shared names.
-- It defers a change only if every plan that has that change's whole group has a step over the limit. A change that's tied to no other is a group of one.
+- It defers a change only if every plan that has that change's whole group has a step over the limit on a component in service. A change that's tied to no other is a group of one.
 - In the same batch, a deferred change would go now under the disruption reported for it, and under no lower limit.
-- The action that it reports for a deferred change does come of that change, or of the one that it waits for. It waits for another exactly when its group has a more disruptive change, and then for the earliest of the most disruptive.
+- The action that it reports for a deferred change is on a component in service, and does come of that change, or of the one that it waits for. It waits for another exactly when its group has a more disruptive change, and then for the earliest of the most disruptive.
+- Draining components never defers a change that would otherwise have gone now.
+
+Whichever components are drained, `plan` gives the same actions to the same components, with the same disruptions. That their order and causes are the same too is only tested.
 
 No accepted policy has a scale that lists a text twice, so going back along a scale is always `:down` and never `:up`.
 
 A path that `path_of` makes from one or more names is read as exactly those names, whatever characters they have.
 
-The claims are on `Planner.new`, `plan`, `plan_within` and `path_of` in impact.stet, and declarations.stet puts them together in terms of what you declared.
+The claims are on `Planner.new`, `plan`, `plan_within` and `path_of` in impact.stet, and declarations.stet puts them together in terms of what you declared. draining_proofs.stet uses them to compare two planners that drain different components.
 
 ### Where the proofs stop
-- They're about calls that return. It isn't proved that a call never panics or always ends, and the prover assumes that the claims' own calls of `Actions.spreads` and `Actions.disruption` return.
+- They're about calls that return. It isn't proved that a call never panics or always ends, and the prover assumes that the claims' own calls of `Actions.new`, `Actions.spreads` and `Actions.disruption` return.
 - What `*`, `?` and `\` match within one name is left to Stet's `glob` library, and is only tested here.
 - A `:custom` order's answers are taken as they come.
 
@@ -174,11 +207,12 @@ The claims are on `Planner.new`, `plan`, `plan_within` and `path_of` in impact.s
 - That `Planner.new` accepts good declarations and refuses bad ones, and which fault a `SetupError` or a `BatchError` names.
 - The order of components that don't depend on each other, and that a batch's order doesn't affect the steps'.
 - That a step lists no cause twice, and the order of its causes.
+- Which of several equally disruptive actions a deferred change reports.
 - Which links a deferred change names, and their order.
 - That `path_of` escapes even a backslash that could stand for itself.
 - `changes_behind`, the `policy_actions` that a plan carries for it, and printing.
 
-Besides examples, the tests compare plans and splits with a plain model on 2,000 and 500 random systems, splits on another 1,000 that have links, and `Planner.new` with one on 2,000 random sets of declarations.
+Besides examples, the tests compare plans and splits with a plain model on 2,000 and 500 random systems, splits on another 1,000 that have links and 1,000 whose components are drained at random, and `Planner.new` with one on 2,000 random sets of declarations.
 
 ## Speed
 Each change is tried against every rule, and each call visits every component. test/large.stet plans 100,000 changes to 50,000 components under 500 rules, which takes about half a second.
