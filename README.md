@@ -166,14 +166,14 @@ Later: db disk: 1 -> 2 needs replace of db (disruption 3)
 - Otherwise a drained component is planned like any other. It gets the same steps, with their declared disruptions, and they spread to its dependents. Draining doesn't affect `plan`.
 
 ## What's proved
-For every policy, set of components and batch, in the plans from both `plan` and `plan_within`:
-- Each change has a step on its component that's at least as strong as each of its matching rules demands. Every such step lists it as a cause.
+For every batch, and all declarations that `Planner.new` accepts, in the plans from both `plan` and `plan_within`:
+- Each action that a change's rules demand has a step on its component that does it or covers it. Every such step lists the change as a cause.
 - A change that no rule surely matches gets the default in the same way, unless its values are the same.
-- A change is passed over as no change only if its two values are exactly the same. Case counts, and so does the last bit of a float, except that all NaNs are one value.
+- A change is passed over as no change only if its two values are the same. A text's case counts, and so does the smallest difference between two numbers. But 2 is the same as 2.0, 0.0 as -0.0, and any NaN as any other.
 - A field whose value stays exactly as it was never causes a step, and is never deferred.
 - Whether a rule matches is as the table above says, for its path, exceptions, kind, values and direction, under its own order.
 - No component gets an action twice, or alongside one that covers it.
-- Whatever a step spreads is covered on every direct dependent.
+- Whatever a step spreads is covered on every direct dependent. If it spreads two actions and one covers the other, only the stronger is listed there as a cause.
 - A component's steps come after those of all that it depends on, even through components that have no step. Among themselves, they're in the order in which you declared the actions.
 - Every cause is real, and every step's action is exactly what one of its causes needs.
 - The rules, the default, the kinds, the dependencies, which components are drained, the disruptions and what each action covers and spreads are those that you declared.
@@ -182,9 +182,10 @@ For every policy, set of components and batch, in the plans from both `plan` and
 And for `plan_within`:
 - It plans no step over the limit on a component in service, and puts each change in exactly one of its two parts, in the batch's order.
 - Two changes that a link ties are always in the same part. What a link ties is as described above, for its members, reach and shared names.
-- It defers a change only if every plan that has that change's whole group has a step over the limit on a component in service. A change that's tied to no other is a group of one.
+- It defers a change only if that change's group can't be applied without a step over the limit on a component in service. A change that's tied to no other is a group of one.
 - In the same batch, a deferred change would go now under the disruption reported for it, and under no lower limit.
-- The action that it reports for a deferred change is on a component in service, and does come of that change, or of the one that it waits for. It waits for another exactly when its group has a more disruptive change, and then for the earliest of the most disruptive.
+- The action reported for a deferred change is on a component in service. That change, or the one that it waits for, really needs it, directly or by spreading.
+- A deferred change waits for another exactly when its group has a more disruptive one. It then waits for the most disruptive, and the earliest among equals.
 - Draining components never defers a change that would otherwise have gone now.
 
 Whichever components are drained, `plan` gives the same actions to the same components, with the same disruptions. That their order and causes are the same too is only tested.
@@ -196,7 +197,7 @@ A path that `path_of` makes from one or more names is read as exactly those name
 The claims are on `Planner.new`, `plan`, `plan_within` and `path_of` in impact.stet, and declarations.stet puts them together in terms of what you declared. draining_proofs.stet uses them to compare two planners that drain different components.
 
 ### Where the proofs stop
-- They're about calls that return. It isn't proved that a call never panics or always ends, and the prover assumes that the claims' own calls of `Actions.new`, `Actions.spreads` and `Actions.disruption` return.
+- They're about calls that return. It isn't proved that a call never panics or always ends. The proofs also assume that three internal helpers return wherever a claim uses them: `Actions.new`, `Actions.spreads` and `Actions.disruption`.
 - What `*`, `?` and `\` match within one name is left to Stet's `glob` library, and is only tested here.
 - A `:custom` order's answers are taken as they come.
 
