@@ -38,15 +38,15 @@ pub fn shop() -> Planner {
   ])
 }
 
-// One component, db, under these rules. The default is a restart.
-pub fn lone_db(rules: [Rule]) -> Planner {
+// One component, db, under these rules.
+pub fn lone_db(rules: [Rule], default: Str = "restart") -> Planner {
   actions = [
     Action { name: "reload", disruption: 1 },
     Action { name: "restart", disruption: 2, covers: ["reload"] },
     Action { name: "replace", disruption: 3, covers: ["restart"] },
   ]
 
-  Planner.new(Policy { actions, rules, default: "restart" }, [Component { name: "db" }])
+  Planner.new(Policy { actions, rules, default }, [Component { name: "db" }])
 }
 
 pub fn change(component: Str, path: Str, before: Int = 1, after: Int = 2) -> Change {
