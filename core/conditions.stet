@@ -1,6 +1,6 @@
 // What a rule can ask about a change's values, and whether a change meets it.
 
-import ./values { Comparison, Order, Value, are_same }
+import ./values { Comparison, Order, Value, are_same, have_same_type }
 
 // `unsure` means that the answer depends on two values that can't be compared.
 internal type Verdict = yes | no | unsure
@@ -82,11 +82,12 @@ fn compares_as(a: Value, b: Value, order: Order, wanted: [Comparison]) -> Verdic
 }
 
 // The claims above are written in terms of these definitions. In each, `if_unknown` is the answer
-// for two values that are present, but that the order can't compare.
+// for a value that's present, but that the order or the list can't compare.
 
 internal spec fn ValueTest.is_met(self, value: Value, order: Order, if_unknown: Bool) -> Bool {
   match self {
     :any => true
+    :one_of(_) | :none_of(_) if @lists_only_other_types(value) => if_unknown
     :one_of(listed) => any each in listed { are_same(each, value) }
     :none_of(listed) => every each in listed { not are_same(each, value) }
     :below(bound) =>
@@ -100,6 +101,14 @@ internal spec fn ValueTest.is_met(self, value: Value, order: Order, if_unknown: 
     :above(bound) =>
       order.has_greater(value, bound) or (if_unknown and is_unknown(order, value, bound))
   }
+}
+
+// The test is a list that can't compare this value.
+pub spec fn ValueTest.lists_only_other_types(self, value: Value) -> Bool {
+  self is :one_of(listed) | :none_of(listed)
+    and value is not :absent
+    and (any each in listed { each is not :absent })
+    and every each in listed { not have_same_type(each, value) }
 }
 
 internal spec fn Direction.is_met(

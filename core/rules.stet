@@ -180,3 +180,18 @@ spec fn Rule.is_usable(self, actions: Actions) -> Bool {
     and not @after.has_unordered_bound(@order)
     and @order.lists_nothing_twice()
 }
+
+// A list that can't compare a value never lets its rule recognize the change, and the rule applies
+// wherever it would without that list.
+pub proof fn no_value_slips_past_a_list(rule: Rule, change: Change, kind: Str) {
+  spec is_recognized = rule_matches(rule, change, kind, false)
+  spec applies = rule_matches(rule, change, kind, true)
+
+  claim if rule.before.lists_only_other_types(change.before) {
+    not is_recognized and applies == rule_matches(Rule { ..rule, before: :any }, change, kind, true)
+  }
+
+  claim if rule.after.lists_only_other_types(change.after) {
+    not is_recognized and applies == rule_matches(Rule { ..rule, after: :any }, change, kind, true)
+  }
+}

@@ -115,6 +115,16 @@ pub spec fn are_same(a: Value, b: Value) -> Bool {
   }
 }
 
+// An absent value has no type.
+internal spec fn have_same_type(a: Value, b: Value) -> Bool {
+  match a {
+    :absent => false
+    :bool(_) => b is :bool(_)
+    :text(_) => b is :text(_)
+    :int(_) | :float(_) => b is :int(_) | :float(_)
+  }
+}
+
 spec fn are_equal_numbers(a: Value, b: Value) -> Bool {
   match a {
     :int(x) => (b is :int(y) and x == y) or (b is :float(y) and is_exactly(y, x))

@@ -83,9 +83,24 @@ fn compared(
   if place(order, a) is some(x) and place(order, b) is some(y) { holds(x, y) } else { if_unknown }
 }
 
+fn type_name(value: Value) -> Text? {
+  match value {
+    :absent => none
+    :bool(_) => "boolean"
+    :int(_) | :float(_) => "number"
+    :text(_) => "text"
+  }
+}
+
+fn is_wrong_type(value: Value, listed: [Value]) -> Bool {
+  types = listed.filter_map(other => type_name(other))
+  type_name(value) is some(name) and not types.is_empty() and not types.has(name)
+}
+
 fn passes(test: ValueTest, order: Order, value: Value, if_unknown: Bool) -> Bool {
   match test {
     :any => true
+    :one_of(listed) | :none_of(listed) if is_wrong_type(value, listed) => if_unknown
     :one_of(listed) => listed.any(other => is_same(value, other))
     :none_of(listed) => listed.all(other => not is_same(value, other))
     :below(bound) => compared(order, value, bound, if_unknown, (x, y) => x < y)

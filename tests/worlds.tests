@@ -64,11 +64,17 @@ fn random_order(edit rng: Rng) -> (Order, Value) {
   }
 }
 
+fn random_values(edit rng: Rng) -> List<Value> {
+  List.filled_by(rng.below(4), _ => pick(edit rng, values))
+}
+
 fn random_rule(edit rng: Rng, name: Str, actions: [Text]) -> Rule {
   (order, bound) = random_order(edit rng)
   value_tests: List<ValueTest> = [
     :one_of([:int(2), :absent, :text("Auto")]),
     :none_of([:int(1), :text("auto")]),
+    :one_of(random_values(edit rng)),
+    :none_of(random_values(edit rng)),
     :below(bound),
     :at_most(bound),
     :at_least(bound),
