@@ -82,6 +82,7 @@ A rule matches a change that meets all of its conditions, and **every rule that 
 A value is `:int`, `:float`, `:text`, `:bool` or `:absent`. Give each item of a list or a record its own path, such as `disks.0.size`.
 
 - If a rule depends on values that it can't compare, such as `"1TB"` and `"5GB"` under `:numbers`, its actions are planned anyway, and their cause says so. So is the default, unless another rule matches.
+- The same goes for a `:one_of` or `:none_of` that lists values of other types and none of the value's own, whatever the rule's `order`. The types are text, boolean and number, which includes ints, floats and NaN. `:absent` has no type, so any list can tell about it. **A field of mixed types needs a value of each in its list,** as in `[:int(443), :text("443")]`.
 - Adding or removing a field is neither `:up` nor `:down`. If removing `disk.size` is as bad as shrinking it, write a `:removed` rule too.
 - A change whose two values are the same needs nothing. That includes NaN to NaN, whichever NaNs they are. A plan holds and prints its values, so for a secret pass something that differs when it does, such as its version number, and not `"***"`.
 
@@ -172,6 +173,7 @@ For every batch, and all declarations that `Planner.new` accepts, in the plans f
 - A change is passed over as no change only if its two values are the same. A text's case counts, and so does the smallest difference between two numbers. But 2 is the same as 2.0, 0.0 as -0.0, and any NaN as any other.
 - A field whose value stays exactly as it was never causes a step, and is never deferred.
 - Whether a rule matches is as the table above says, for its path, exceptions, kind, values and direction, under its own order.
+- A list that can't compare a value never makes its change pass as recognized, and never keeps a rule from applying.
 - No component gets an action twice, or alongside one that covers it.
 - Whatever a step spreads is covered on every direct dependent. If it spreads two actions and one covers the other, only the stronger is listed there as a cause.
 - A component's steps come after those of all that it depends on, even through components that have no step. Among themselves, they're in the order in which you declared the actions.

@@ -37,6 +37,7 @@ internal fn ValueTest.judge(self, value: Value, order: Order) -> Verdict {
 
   match self {
     :any => :yes
+    :one_of(listed) | :none_of(listed) if not can_compare(value, listed) => :unsure
     :one_of(listed) => verdict_of(is_listed(value, listed))
     :none_of(listed) => verdict_of(not is_listed(value, listed))
     :below(bound) => compares_as(value, bound, order, [:less])
@@ -44,6 +45,12 @@ internal fn ValueTest.judge(self, value: Value, order: Order) -> Verdict {
     :at_least(bound) => compares_as(value, bound, order, [:greater, :equal])
     :above(bound) => compares_as(value, bound, order, [:greater])
   }
+}
+
+// "443" may well mean 443, so a list that only has other types can't say that it lacks a value.
+fn can_compare(value: Value, listed: [Value]) -> Bool {
+  wanted = value.value_type() else return true
+  listed.any(each => each.value_type() == wanted) or listed.all(each => each is :absent)
 }
 
 fn is_listed(value: Value, listed: [Value]) -> Bool { listed.any(each => each.is_same_as(value)) }

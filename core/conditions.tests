@@ -5,8 +5,8 @@ fn verdicts(test: ValueTest) -> List<Verdict> {
 }
 
 expect verdicts(:any) == [:yes, :yes, :yes, :yes, :yes]
-expect verdicts(:one_of([:int(5), :absent])) == [:no, :yes, :no, :yes, :no]
-expect verdicts(:none_of([:int(5), :absent])) == [:yes, :no, :yes, :no, :yes]
+expect verdicts(:one_of([:int(5), :absent])) == [:no, :yes, :no, :yes, :unsure]
+expect verdicts(:none_of([:int(5), :absent])) == [:yes, :no, :yes, :no, :unsure]
 expect verdicts(:below(:int(5))) == [:yes, :no, :no, :no, :unsure]
 expect verdicts(:at_most(:int(5))) == [:yes, :yes, :no, :no, :unsure]
 expect verdicts(:at_least(:int(5))) == [:no, :yes, :yes, :no, :unsure]

@@ -29,6 +29,17 @@ pub fn Value.is_same_as(self, other: Value) -> Bool {
 
 fn Value.is_nan(self) -> Bool { self is :float(number) and number.is_nan() }
 
+internal type ValueType = boolean | number | text
+
+internal fn Value.value_type(self) -> ValueType? {
+  match self {
+    :absent => none
+    :bool(_) => :boolean
+    :int(_) | :float(_) => :number
+    :text(_) => :text
+  }
+}
+
 pub type Comparison = less | equal | greater
 
 // Which of two values is the greater.
