@@ -208,3 +208,17 @@ test "a member may name a kind that no component has, but not an undeclared comp
 test "a link may have the same name as a rule" {
   expect refusal([link_of("disk", ["disk"])]) is none
 }
+
+test "a member selects a name that has a backslash in it" {
+  windows = Policy {
+    ..policy([link_of("tls", [`C:\tls.*`])]),
+    rules: [Rule { name: "**.cert", path: "**.cert", needs: ["reload"] }],
+    default: "replace",
+  }
+
+  batch = [change("db", `C:\tls.cert`), change("db", `C:\tls.key`)]
+  split = Planner.new(windows, [Component { name: "db" }]).plan_within(batch, 1)
+  expect split.now.changes == []
+  expect split.deferred.map(deferred => deferred.waits_for?.change) == [batch[1], none]
+  expect split.deferred.map(deferred => deferred.peak.action) == ["replace", "replace"]
+}

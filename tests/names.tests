@@ -49,6 +49,37 @@ test "an escaped dot or backslash is one character" {
   expect outline(plan) == ["restart db"] and plan.steps[0].causes == [by_default(0)]
 }
 
+// The plan for a change to this path, if the pattern needs a restart and all of `dirs` a reload.
+fn plan_for_dir(pattern: Str, path: Str) -> List<Text> {
+  rules = [
+    Rule { name: "dirs.*", path: "dirs.*", needs: ["reload"] },
+    Rule { name: pattern, path: pattern, needs: ["restart"] },
+  ]
+
+  outline(lone_db(rules, "replace").plan([change("db", path)]))
+}
+
+test "a pattern's backslash stands for itself before an ordinary character" {
+  pattern = each(`dirs.C:\tmp`, `dirs.C:\\tmp`, `dirs.C:\t*`, `dirs.C:\\*`)
+  expect plan_for_dir(pattern, each(`dirs.C:\tmp`, `dirs.C:\\tmp`)) == ["restart db"]
+  expect plan_for_dir(pattern, "dirs.C:tmp") == ["reload db"]
+}
+
+test "a pattern's backslash makes a star literal" {
+  expect plan_for_dir(`dirs.C:\*`, `dirs.C:\tmp`) == ["reload db"]
+  expect plan_for_dir(`dirs.C:\*`, "dirs.C:*") == ["restart db"]
+}
+
+test "an exception's backslash stands for itself too" {
+  harmless = Rule { name: "dirs.*", path: "dirs.*", except: [`dirs.C:\tmp`], needs: [] }
+  planner = lone_db([harmless], "replace")
+  expect planner.plan([change("db", "dirs.C:tmp")]).steps == []
+
+  plan = planner.plan([change("db", `dirs.C:\tmp`)])
+  expect outline(plan) == ["replace db"]
+  expect plan.steps[0].causes == [Cause { needs: "replace", origin: :change(0, :default) }]
+}
+
 test "a field is changed twice however its paths are spelled" {
   (first, second) =
     each((`dirs.C:\tmp`, `dirs.C:\\tmp`), (`dirs.C:\\tmp`, `dirs.C:\tmp`), (`a\`, `a\\`))
