@@ -135,6 +135,12 @@ fn Part.matches(self, name: Str) -> Bool {
   }
 }
 
+// A pattern with no `*` or `?` matches the field whose path is spelled the same, and no other.
+pub proof fn plain_pattern_matches_one_field(pattern: Str, path: Str) {
+  require not pattern.has('*'), not pattern.has('?')
+  claim path_matches(pattern, path) == (path_names(pattern) == path_names(path))
+}
+
 // The claims above are written in terms of these definitions.
 
 pub spec fn path_matches(pattern: Str, path: Str) -> Bool {

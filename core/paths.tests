@@ -17,7 +17,8 @@ test "empty names, escapes and other alphabets are matched like any other" {
   expect matches("", "") and not matches("", each("a", "."))
   expect matches("a.*", "a.") and not matches("a.*", "a")
   expect matches("a..b", "a..b") and not matches("a..b", "a.b")
-  expect matches(`a\b`, "ab") and matches(`what\?`, "what?") and not matches(`what\?`, "whats")
+  expect matches(`a\b`, `a\b`) and not matches(`a\b`, "ab")
+  expect matches(`what\?`, "what?") and not matches(`what\?`, "whats")
   expect matches("caf?", "café") and not matches("caf??", "café")
   expect not matches("Log_*", "log_level") and not matches("a**", "a.b")
 }
@@ -69,7 +70,7 @@ fn name_matches_slowly(pattern: [Char], name: [Char]) -> Bool {
   if first == '*' and name_matches_slowly(pattern[1..], name) { return true }
   next = name.first() else return false
   if first == '*' { return name_matches_slowly(pattern, name[1..]) }
-  if first == '\\' and pattern.size > 1 {
+  if first == '\\' and pattern.get(1) is some('.' | '\\' | '*' | '?') {
     return pattern[1] == next and name_matches_slowly(pattern[2..], name[1..])
   }
 
