@@ -72,12 +72,14 @@ A rule matches a change that meets all of its conditions, and **every rule that 
 
 | Field | Condition |
 |-|-|
-| `path` | A pattern over names with dots between them. `**` is any number of names, including none. Within a name, `*` is any run of characters, `?` is one, and `\` makes the next literal, even a dot. A lone `\` at the end stands for itself. `*` and `?` see the name itself, so an escaped dot or backslash is one character. |
+| `path` | A pattern over names with dots between them. `**` is any number of names, including none. Within a name, `*` is any run of characters and `?` is one. Read from the left, `\` makes a dot, a backslash, `*` or `?` literal. Any other backslash stands for itself. `*` and `?` see the name itself, so an escaped dot or backslash is one character. |
 | `except` | Patterns for paths to leave out. |
 | `kind` | The component has this `kind`. |
 | `before`, `after` | The old or new value is `:one_of(values)`, `:none_of(values)`, `:below(v)`, `:at_most(v)`, `:at_least(v)` or `:above(v)`. |
 | `direction` | The value goes `:up` or `:down`, or is `:added` or `:removed`. |
 | `order` | How bounds, `:up` and `:down` compare values: `:numbers` (the default), `:scale(["small", "large"])`, or `:custom(f)` for a function of your own, such as one that compares versions. |
+
+A pattern with no `*` or `?` matches just the field whose path is spelled the same, such as `dirs.C:\tmp`. **But `C:\*` means the one name `C:*`.** For all that start with `C:\`, write `C:\\*`.
 
 A value is `:int`, `:float`, `:text`, `:bool` or `:absent`. Give each item of a list or a record its own path, such as `disks.0.size`.
 
@@ -196,11 +198,13 @@ No accepted policy has a scale that lists a text twice, so going back along a sc
 
 A path that `path_of` makes from one or more names is read as exactly those names, whatever characters they have.
 
+A pattern with no `*` or `?` matches the field whose path is spelled the same, and no other.
+
 The claims are on `Planner.new`, `plan`, `plan_within` and `path_of` in impact.stet, and declarations.stet puts them together in terms of what you declared. draining_proofs.stet uses them to compare two planners that drain different components.
 
 ### Where the proofs stop
 - They're about calls that return. It isn't proved that a call never panics or always ends. The proofs also assume that three internal helpers return wherever a claim uses them: `Actions.new`, `Actions.spreads` and `Actions.disruption`.
-- What `*`, `?` and `\` match within one name is left to Stet's `glob` library, and is only tested here.
+- What a pattern's name matches if it has a `*` or a `?`, even an escaped one, is left to Stet's `glob` library, and is only tested here.
 - A `:custom` order's answers are taken as they come.
 
 ### Checked at run time

@@ -12,7 +12,8 @@ pub fn split_path(path: Str) -> List<Text> {
   split_names(path, keeps_escapes: false)
 }
 
-// Divides a path or a pattern at each dot that isn't escaped.
+// Divides a path or a pattern at each dot that isn't escaped. A pattern's names keep their escapes,
+// and a backslash that stands for itself is doubled, since `glob` would take it for an escape.
 fn split_names(text: Str, keeps_escapes: Bool) -> List<Text> {
   claim result == if keeps_escapes { pattern_names(text) } else { path_names(text) }
 
@@ -38,6 +39,10 @@ fn split_names(text: Str, keeps_escapes: Bool) -> List<Text> {
       }
 
       at += 2
+    } else if keeps_escapes and text[at] == '\\' and text.get(at + 1) is not some('*' | '?') {
+      name.add(text[from..at] + `\\`)
+      at += 1
+      from = at
     } else {
       at += 1
     }
@@ -71,10 +76,10 @@ pub type Pattern { parts: List<Part>, pub readonly written: ProofOnly<[[u8]]> }
 // `any_names` is `**`, which stands for any number of names, including none.
 type Part = exact(Text) | wildcard(Text) | any_names
 
-const wildcard_characters = ascii_set(`*?\`)
+const wildcard_characters = ascii_set("*?")
 
-// Within one name, `*` matches any run of characters, `?` matches one, and a backslash makes the
-// next one literal, even a dot.
+// Within one name, `*` matches any run of characters and `?` matches one. Read from the left, a
+// backslash makes a dot, a backslash, a `*` or a `?` literal. Any other stands for itself.
 pub fn Pattern.new(pattern: Str) -> Pattern {
   claim result.written == pattern_names(pattern)
 
@@ -86,7 +91,8 @@ fn part_of(name: Str) -> Part {
   claim result.is_parsed_from(name)
 
   if name == "**" { return :any_names }
-  if name.find_in(wildcard_characters) is none { :exact(name) } else { :wildcard(name) }
+  if name.find_in(wildcard_characters) is not none { return :wildcard(name) }
+  :exact(split_path(name)[0])
 }
 
 // Whether the pattern matches the whole of a path, which `split_path` has split.
@@ -139,6 +145,9 @@ fn Part.matches(self, name: Str) -> Bool {
 pub proof fn plain_pattern_matches_one_field(pattern: Str, path: Str) {
   require not pattern.has('*'), not pattern.has('?')
   claim path_matches(pattern, path) == (path_names(pattern) == path_names(path))
+
+  plain_pattern_reads_as_path([], pattern)
+  plain_names_match(pattern_names(pattern), path_names(pattern), path_names(path), 0)
 }
 
 // The claims above are written in terms of these definitions.
@@ -162,7 +171,7 @@ spec fn read_path(name: [u8], rest: [u8]) -> [[u8]] {
   read_path(name + [rest[0]], rest[1..])
 }
 
-// A pattern's names keep their backslashes, which `name_matches` reads.
+// Every backslash in a pattern's names is part of an escape, which `name_matches` reads.
 pub spec fn pattern_names(pattern: [u8]) -> [[u8]] { read_pattern([], pattern) }
 
 spec fn read_pattern(name: [u8], rest: [u8]) -> [[u8]] {
@@ -170,7 +179,11 @@ spec fn read_pattern(name: [u8], rest: [u8]) -> [[u8]] {
 
   if rest.size == 0 { return [name] }
   if rest[0] == '.' { return [name] + read_pattern([], rest[1..]) }
-  if rest[0] == '\\' and rest.size > 1 { return read_pattern(name + rest[..2], rest[2..]) }
+  if rest[0] == '\\' and rest.size > 1 and rest[1] is '.' | '\\' | '*' | '?' {
+    return read_pattern(name + rest[..2], rest[2..])
+  }
+
+  if rest[0] == '\\' { return read_pattern(name + ['\\', '\\'], rest[1..]) }
   read_pattern(name + [rest[0]], rest[1..])
 }
 
@@ -192,7 +205,7 @@ spec fn names_match(pattern: [[u8]], at: Int, names: [[u8]], name_at: Int) -> Bo
 }
 
 spec fn name_matches(pattern: [u8], name: [u8]) -> Bool {
-  if not has_wildcard(pattern) { return pattern == name }
+  if not has_wildcard(pattern) { return path_names(pattern).first() == name }
 
   // Every real text meets these conditions, but a proof's lists have no limit.
   max(pattern.size, name.size) <= Size.max_items()
@@ -200,11 +213,12 @@ spec fn name_matches(pattern: [u8], name: [u8]) -> Bool {
     and glob.matches_wildcard(text, name)
 }
 
-spec fn has_wildcard(name: [u8]) -> Bool { name.has('*') or name.has('?') or name.has('\\') }
+spec fn has_wildcard(name: [u8]) -> Bool { name.has('*') or name.has('?') }
 
 spec fn Part.is_parsed_from(self, name: [u8]) -> Bool {
   match self {
-    :exact(text) => text == name and not has_wildcard(name)
+    :exact(text) =>
+      path_names(name).first() is some(plain) and text == plain and not has_wildcard(name)
     :wildcard(text) => text == name and has_wildcard(name) and name != "**"
     :any_names => name == "**"
   }

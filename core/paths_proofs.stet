@@ -1,5 +1,5 @@
-// Why `Pattern.matches` only ever has to go back to the latest `**`, and why a path that
-// `join_path` makes is read as the same names.
+// Why `Pattern.matches` only ever has to go back to the latest `**`, why a path that `join_path`
+// makes is read as the same names, and why a pattern without wildcards is read as a path is.
 
 part of paths
 
@@ -123,5 +123,48 @@ proof fn joined_names_read_back(names: [[u8]], spellings: [[u8]], rest: [u8]) {
   escaped_name_reads_back([], names[last], rest)
   if last > 0 {
     joined_names_read_back(names[..last], spellings[..last], ['.'] + spellings[last] + rest)
+  }
+}
+
+// The pattern's names are these, escaped, and none has a wildcard.
+spec fn spells(pattern: [[u8]], names: [[u8]]) -> Bool {
+  pattern.size == names.size and every at, name in names {
+    pattern[at] == escaped(name) and not has_wildcard(pattern[at])
+  }
+}
+
+proof fn escaping_one_more(name: [u8], last: u8) {
+  decreases name.size
+  claim escaped(name + [last])
+    == escaped(name) + if last is '.' | '\\' { ['\\', last] } else { [last] }
+
+  if name.size > 0 { escaping_one_more(name[1..], last) }
+}
+
+proof fn plain_pattern_reads_as_path(name: [u8], rest: [u8]) {
+  require not has_wildcard(escaped(name)), not has_wildcard(rest)
+  decreases rest.size
+  claim spells(read_pattern(escaped(name), rest), read_path(name, rest))
+
+  if rest.size == 0 { return }
+  if rest[0] == '.' {
+    plain_pattern_reads_as_path([], rest[1..])
+  } else if rest[0] == '\\' and rest.size > 1 and rest[1] is '.' | '\\' {
+    escaping_one_more(name, rest[1])
+    plain_pattern_reads_as_path(name + [rest[1]], rest[2..])
+  } else {
+    escaping_one_more(name, rest[0])
+    plain_pattern_reads_as_path(name + [rest[0]], rest[1..])
+  }
+}
+
+proof fn plain_names_match(pattern: [[u8]], spelled: [[u8]], names: [[u8]], at: Int) {
+  require spells(pattern, spelled), 0 <= at <= spelled.size, at <= names.size
+  decreases spelled.size - at
+  claim names_match(pattern, at, names, at) == (spelled[at..] == names[at..])
+
+  if at < spelled.size and at < names.size {
+    escaped_name_reads_back([], spelled[at], [])
+    plain_names_match(pattern, spelled, names, at + 1)
   }
 }
