@@ -1,4 +1,4 @@
-import impact { Action, Cause, Component, Planner, Policy, Rule }
+import impact { Action, Cause, Component, Plan, Planner, Policy, Rule }
 import ./shop { change, outline, shop }
 
 test "an action spreads to direct dependents, and no further unless theirs spreads too" {
@@ -76,4 +76,53 @@ test "a component that's reached by two routes acts once, after both" {
   expect outline(plan) == ["rebuild base", "rebuild left", "rebuild right", "rebuild app"]
   expect plan.steps[3].causes.map(cause => cause.origin) == [:step(1), :step(2)]
   expect plan.changes_behind(3) == [0]
+}
+
+// Each component depends on the one before. Restart and reindex both cover reload.
+fn reindexing_chain(names: [Str]) -> Planner {
+  actions = [
+    Action { name: "reload", disruption: 1, spreads: ["reload"] },
+    Action { name: "restart", disruption: 2, covers: ["reload"], spreads: ["restart"] },
+    Action { name: "reindex", disruption: 2, covers: ["reload"] },
+  ]
+
+  rules = [
+    Rule { name: "cert", path: "cert", needs: ["reload"] },
+    Rule { name: "port", path: "port", needs: ["restart"] },
+    Rule { name: "schema", path: "schema", needs: ["reindex"] },
+  ]
+
+  var components = names.map(name => Component { name })
+  for at in 1..names.size { components[at].depends_on.push(names[at - 1]) }
+  Planner.new(Policy { actions, rules, default: "restart" }, components)
+}
+
+fn behind(plan: Plan) -> List<List<Int>> {
+  List.filled_by(plan.steps.size, at => plan.changes_behind(at))
+}
+
+test "a step lists a weaker action that spreads to it, if it doesn't cover the stronger" {
+  planner = reindexing_chain(["db", "api"])
+  batch = [change("db", "cert"), change("api", "schema"), change("db", "port")]
+  plan = if each(true, false) { planner.plan(batch) } else { planner.plan_within(batch, 2).now }
+  expect "{plan}" == """
+    1. restart db
+       db cert: 1 -> 2 needs reload (rule: cert)
+       db port: 1 -> 2 needs restart (rule: port)
+    2. restart api
+       restart spreads from step 1 (restart db)
+    3. reindex api
+       api schema: 1 -> 2 needs reindex (rule: schema)
+       reload spreads from step 1 (restart db)
+    """
+
+  expect behind(plan) == [[0, 2], [0, 2], [0, 1, 2]]
+}
+
+test "a change stays behind a step when a stronger action takes over on the way there" {
+  batch = [change("db", "cert"), change("web", "schema"), change("api", "port")]
+  plan = reindexing_chain(["db", "api", "web"]).plan(batch)
+  expect outline(plan) == ["reload db", "restart api", "restart web", "reindex web"]
+  expect "{plan}".lines().last() == "   reload spreads from step 2 (restart api)"
+  expect behind(plan) == [[0], [0, 2], [0, 2], [0, 1, 2]]
 }
