@@ -13,7 +13,7 @@ import ./core/components { Components }
 import ./core/conditions
 import ./core/errors
 import ./core/guarantees {
-  does, has_dependencies_first, has_no_covered_step, is_called_for, is_in_order, is_kept_up, is_met,
+  does, has_dependencies_first, has_every_spread_cause, has_no_covered_step, is_called_for, is_in_order, is_kept_up, is_met,
   is_spread_by, passed_on_is_done,
 }
 import ./core/links {
@@ -317,6 +317,7 @@ spec fn Planner.has_only_real_causes(self, plan: Plan) -> Bool {
 spec fn Planner.is_sound(self, plan: Plan) -> Bool {
   has_no_covered_step(@actions, plan.steps)
     and @has_only_real_causes(plan)
+    and has_every_spread_cause(@actions, @components, plan.steps)
     and has_dependencies_first(@components, plan.steps)
     and is_in_order(@actions, @components, plan.steps)
     and (every component in @components.ordered { is_kept_up(@actions, plan.steps, component) })

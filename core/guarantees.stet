@@ -35,6 +35,28 @@ pub spec fn is_kept_up(actions: Actions, steps: [Step], component: Component) ->
   }
 }
 
+// Each step lists all that it does of what an earlier step on a dependency spreads. An action is
+// left out only if the step lists one that covers it, from that same earlier step.
+pub spec fn has_every_spread_cause(actions: Actions, components: Components, steps: [Step]) -> Bool {
+  every step in steps {
+    every index, earlier in steps {
+      if components.depends_on(step.component, earlier.component) {
+        lists_what_spreads(actions, step, index, earlier.action)
+      }
+    }
+  }
+}
+
+pub spec fn lists_what_spreads(actions: Actions, step: Step, index: Int, action: Str) -> Bool {
+  every need: Text {
+    if actions.passes_on(action, need) and actions.covers(step.action, need) {
+      any cause in step.causes {
+        cause.origin is :step(from) and from == index and actions.covers(cause.needs, need)
+      }
+    }
+  }
+}
+
 // A component's steps come after all those of the components that it depends on, even
 // through components that have no step.
 pub spec fn has_dependencies_first(components: Components, steps: [Step]) -> Bool {

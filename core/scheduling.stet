@@ -3,7 +3,7 @@
 import ./actions { Actions }
 import ./components { Component, Components }
 import ./guarantees {
-  has_dependencies_first, has_no_covered_step, is_called_for, is_in_order, is_kept_up, is_met,
+  has_dependencies_first, has_every_spread_cause, has_no_covered_step, is_called_for, is_in_order, is_kept_up, is_met,
   is_spread_by,
 }
 import ./plans { Cause, Step }
@@ -22,6 +22,7 @@ pub fn schedule(
   }
 
   claim every component in components.ordered { is_kept_up(actions, result, component) }
+  claim has_every_spread_cause(actions, components, result)
   claim has_dependencies_first(components, result)
   claim is_in_order(actions, components, result)
   claim every step in result { is_called_for(actions, step) }

@@ -176,20 +176,25 @@ fn strongest(world: World, jobs: [Job]) -> List<Job> {
   })
 }
 
-fn expected_causes(world: World, plan: Plan, component: Str) -> List<Cause> {
+fn expected_causes(world: World, plan: Plan, step: Step) -> List<Cause> {
+  declared = world.policy.actions.map(action => action.name)
+  done = declared.filter(name => covers(world, step.action, name))
+
   var causes = List<Cause>()
   for index, change in plan.changes {
-    if change.component != component { continue }
+    if change.component != step.component { continue }
     for (needs, reason) in demands(world, change) {
-      causes.push(Cause { needs, origin: :change(index, reason) })
+      if done.has(needs) { causes.push(Cause { needs, origin: :change(index, reason) }) }
     }
   }
 
-  for index, step in plan.steps {
-    if not component_named(world, component).depends_on.has(step.component) { continue }
-    spread = spreads(world, step.action).map(name => (Text(component), name))
-    for (_, needs) in Set.of(strongest(world, spread)) {
-      causes.push(Cause { needs, origin: :step(index) })
+  for dependency in component_named(world, step.component).depends_on {
+    for index, earlier in plan.steps {
+      if earlier.component != dependency { continue }
+      spread = done.filter(name => spreads(world, earlier.action).has(name))
+      for (_, needs) in strongest(world, spread.map(name => (step.component, name))) {
+        causes.push(Cause { needs, origin: :step(index) })
+      }
     }
   }
 
@@ -201,14 +206,16 @@ fn spreads(world: World, name: Str) -> List<Text> {
   done.flat_map(action => action.spreads)
 }
 
-// Whether a chain of causes leads from the change to this step, and makes it need one of `wanted`.
-fn is_behind(world: World, plan: Plan, change_index: Int, step_index: Int, wanted: [Text]) -> Bool {
-  declared = world.policy.actions.map(action => action.name)
-  spreading = declared.filter(name => spreads(world, name).any(spread => wanted.has(spread)))
-  plan.steps[step_index].causes.any(cause => match cause.origin {
-    :change(index, _) => index == change_index and wanted.has(cause.needs)
-    :step(earlier) => is_behind(world, plan, change_index, earlier, spreading)
-  })
+// What a change demands, and all that spreads from that. No other change or plan comes into it.
+fn needed_jobs(world: World, change: Change) -> List<Job> {
+  var jobs = demands(world, change).map(((action, _)) => (change.component, action))
+  for (component, name) in all_jobs(world, [change]) {
+    for dependent in world.components.filter(other => other.depends_on.has(component)) {
+      for spread in action_named(world, name).spreads { jobs.push((dependent.name, spread)) }
+    }
+  }
+
+  jobs
 }
 
 fn check_plan(world: World, plan: Plan) {
@@ -216,12 +223,10 @@ fn check_plan(world: World, plan: Plan) {
   expect jobs.sorted() == strongest(world, all_jobs(world, plan.changes)).sorted()
 
   declared = world.policy.actions.map(action => action.name)
+  needed_alone = plan.changes.map(change => needed_jobs(world, change))
   for at, step in plan.steps {
     expect step.disruption == action_named(world, step.action).disruption
-
-    causes = expected_causes(world, plan, step.component)
-    covered = causes.filter(cause => covers(world, step.action, cause.needs))
-    expect step.causes.size == covered.size and Set.of(step.causes) == Set.of(covered)
+    expect step.causes == expected_causes(world, plan, step)
 
     for later in plan.steps[at + 1..] {
       expect not relies_on(world, step.component, later.component)
@@ -230,10 +235,10 @@ fn check_plan(world: World, plan: Plan) {
       }
     }
 
+    // A change is behind just the steps that do something that it would need in a batch of its own.
     indexes = List.filled_by(plan.changes.size, index => Int(index))
-    done = declared.filter(name => covers(world, step.action, name))
     expect plan.changes_behind(at)
-      == indexes.filter(index => is_behind(world, plan, index, at, done))
+      == indexes.filter(index => needed_alone[index].any(job => does(world, step, job)))
 
     // The changes behind a step are enough to bring it about.
     behind = plan.changes_behind(at).map(index => plan.changes[index])
