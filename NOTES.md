@@ -23,6 +23,7 @@ The owner asked that a change to a drained component go now, however disruptive 
 15. A plan without a limit is the same whichever components are drained.
 16. A list that can't compare a value never makes its change pass as recognized, and never keeps a rule from applying.
 17. A pattern with no `*` or `?` matches the field whose path is spelled the same, and no other.
+18. Whether a change is behind a step depends on that step's component and action, and never on the rest of the batch.
 
 ## Other rules
 - The limit is a ceiling on each action, and not a budget. Ten restarts fit wherever one does.

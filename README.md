@@ -58,6 +58,7 @@ demo/main.stet is a slightly larger program.
 ## Actions
 - `covers` lists the actions that this one makes unnecessary on the same component. It passes down a chain. Being more disruptive doesn't make one action cover another.
 - `spreads` lists what each direct dependent needs afterward. Those may spread in turn, so an action that lists itself reaches every dependent. An action also spreads whatever the ones that it covers do.
+- Of all that a dependency's step spreads, a dependent's step lists as causes those that it does or covers, except any that another of those covers. They go in declared order.
 - A component's steps come after those of its dependencies, and in the order in which you declared the actions.
 
 ## Paths
@@ -177,7 +178,7 @@ For every batch, and all declarations that `Planner.new` accepts, in the plans f
 - Whether a rule matches is as the table above says, for its path, exceptions, kind, values and direction, under its own order.
 - A list that can't compare a value never makes its change pass as recognized, and never keeps a rule from applying.
 - No component gets an action twice, or alongside one that covers it.
-- Whatever a step spreads is covered on every direct dependent. If it spreads two actions and one covers the other, only the stronger is listed there as a cause.
+- Whatever a step spreads is covered on every direct dependent. Each step there lists as causes just those of them that it does or covers, except any that another of those covers.
 - A component's steps come after those of all that it depends on, even through components that have no step. Among themselves, they're in the order in which you declared the actions.
 - Every cause is real, and every step's action is exactly what one of its causes needs.
 - The rules, the default, the kinds, the dependencies, which components are drained, the disruptions and what each action covers and spreads are those that you declared.

@@ -195,7 +195,7 @@ proof fn step_is_covered(one: Planner, other: Planner, plan: Plan, replanned: Pl
         })
       }
       :step(earlier) => {
-        prove is_spread_by(one.actions, one.components, plan.steps, step.component, cause)
+        prove is_spread_by(one.actions, one.components, plan.steps, step, cause)
         step_is_covered(one, other, plan, replanned, earlier)
         source = plan.steps[earlier]
         spread_is_done(

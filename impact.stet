@@ -13,8 +13,8 @@ import ./core/components { Components }
 import ./core/conditions
 import ./core/errors
 import ./core/guarantees {
-  does, has_dependencies_first, has_every_spread_cause, has_no_covered_step, is_called_for, is_in_order, is_kept_up, is_met,
-  is_spread_by, passed_on_is_done,
+  does, has_dependencies_first, has_every_spread_cause, has_no_covered_step, is_called_for,
+  is_in_order, is_kept_up, is_met, is_spread_by, passed_on_is_done, spread_step_is_strongest,
 }
 import ./core/links {
   Links, are_grouped, are_tied, groups_ignore_draining, is_untied, untied_is_alone,
@@ -309,7 +309,7 @@ spec fn Planner.has_only_real_causes(self, plan: Plan) -> Bool {
   every step in plan.steps {
     is_called_for(@actions, step) and every cause in step.causes {
       @is_demanded_by(plan.changes, step.component, cause)
-        or is_spread_by(@actions, @components, plan.steps, step.component, cause)
+        or is_spread_by(@actions, @components, plan.steps, step, cause)
     }
   }
 }
@@ -410,7 +410,7 @@ spec fn Planner.waits_for(self, batch: [Change], at: Int, blocker: Change, peak:
 
 // A step is called for by a change that fits, or by an earlier step whose peak is no lower.
 proof fn stays_under(planner: Planner, plan: Plan, limit: Int, at: Int) {
-  require planner.has_only_real_causes(plan), has_dependencies_first(planner.components, plan.steps)
+  require planner.is_sound(plan)
   require every change in plan.changes { planner.fits(change, limit) }
   require 0 <= at < plan.steps.size
   decreases at
@@ -420,7 +420,9 @@ proof fn stays_under(planner: Planner, plan: Plan, limit: Int, at: Int) {
   step = plan.steps[at]
   if step.causes.first_where(cause => cause.needs == step.action) is some(cause)
       and cause.origin is :step(earlier) {
-    prove is_spread_by(planner.actions, planner.components, plan.steps, step.component, cause)
+    prove is_spread_by(planner.actions, planner.components, plan.steps, step, cause)
     stays_under(planner, plan, limit, earlier)
+    dependent = planner.components.ordered[planner.components.position(step.component)]
+    spread_step_is_strongest(planner.actions, plan.steps, dependent, earlier, at)
   }
 }

@@ -20,6 +20,9 @@ pub data Action {
 type Entry { position: Int, disruption: Int, covered: Set<Text>, spreads: Set<Text> }
 
 pub type Actions { entries: Map<Text, Entry> }
+  // No action is weaker than itself.
+  claim every name, entry in @entries { not entry.covered.has(name) }
+
   // An action covers all that's covered by those that it covers.
   claim every _, entry in @entries {
     every name in entry.covered {
@@ -137,6 +140,12 @@ pub fn Actions.covers(self, action: Str, other: Str) -> Bool {
 // that the ones it covers do, or dropping a covered action would leave the dependents stale.
 pub fn Actions.spreads(self, name: Str) -> List<Text> {
   claim every spread in result { @passes_on(name, spread) }
+  claim every spread in result {
+    every other: Text {
+      if @passes_on(name, other) and @covers(other, spread) { other == spread }
+    }
+  }
+
   claim every need: Text {
     if @passes_on(name, need) {
       any spread in result { @covers(spread, need) }
@@ -144,6 +153,15 @@ pub fn Actions.spreads(self, name: Str) -> List<Text> {
   }
 
   @strongest(@entry(name).spreads.keys())
+}
+
+// The strongest that `receiver` covers of all that `source` spreads. That may include some that
+// `spreads` leaves out, in favor of a stronger one that `receiver` doesn't cover.
+pub fn Actions.spreads_to(self, source: Str, receiver: Str) -> List<Text> {
+  claim @are_spread_to(source, receiver, result)
+
+  spread = @entry(source).spreads
+  @strongest(spread.filter_map(need => if @covers(receiver, need) { need } else { none }))
 }
 
 // Each action, with all that it covers and spreads, directly or through those that it covers.
@@ -175,7 +193,12 @@ pub fn Actions.strongest(self, needs: [Text]) -> List<Text> {
     any action in result { @covers(action, need) }
   }
 
-  claim every action in result { needs.has(action) }
+  claim every action in result {
+    needs.has(action) and every need in needs {
+      if @covers(need, action) { need == action }
+    }
+  }
+
   claim @none_covers_another(result)
   claim every j in 0..result.size {
     every i in 0..j { @position(result[i]) <= @position(result[j]) }
@@ -195,6 +218,18 @@ pub fn Actions.strongest(self, needs: [Text]) -> List<Text> {
     kept.push(need)
   }
 
+  prove every action in kept {
+    every need in needs {
+      if @covers(need, action) { need == action }
+    }
+  } by {
+    // Whichever kept action covers the need covers this one too, so it is this one.
+    if kept.first_where(each => @covers(each, need)) is some(cover) {
+      prove @covers(cover, action)
+      prove cover == action
+    }
+  }
+
   kept.sorted_by(action => @entry(action).position)
 }
 
@@ -208,6 +243,24 @@ pub spec fn Actions.none_covers_another(self, names: [Text]) -> Bool {
 // Whether the action, or one that it covers, was declared to spread `other`.
 pub spec fn Actions.passes_on(self, action: Str, other: Str) -> Bool {
   @entries.get(action) is some(entry) and entry.spreads.has(other)
+}
+
+// `source` spreads the need and `receiver` covers it, and no other such action covers it.
+pub spec fn Actions.hands_over(self, source: Str, receiver: Str, need: Str) -> Bool {
+  @passes_on(source, need) and @covers(receiver, need) and every other: Text {
+    if @passes_on(source, other) and @covers(receiver, other) and @covers(other, need) {
+      other == need
+    }
+  }
+}
+
+// Each of these is handed over, and they cover all that `source` spreads and `receiver` covers.
+pub spec fn Actions.are_spread_to(self, source: Str, receiver: Str, needs: [Text]) -> Bool {
+  (every need in needs { @hands_over(source, receiver, need) }) and every other: Text {
+    if @passes_on(source, other) and @covers(receiver, other) {
+      any need in needs { @covers(need, other) }
+    }
+  }
 }
 
 // A proof can only use the claims of `spreads` where it's known not to panic.

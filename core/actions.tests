@@ -41,6 +41,10 @@ test "an action spreads the strongest of what it and all below it do" {
 
   expect actions.spreads(each("top", "middle", "bottom")) == ["strong", "other"]
   expect actions.spreads("strong") == []
+
+  expect actions.spreads_to("top", "strong") == ["strong"]
+  expect actions.spreads_to("top", "weak") == ["weak"]
+  expect actions.spreads_to("middle", "weak") == []
 }
 
 test "actions that contradict each other are refused" {

@@ -37,21 +37,36 @@ pub spec fn is_kept_up(actions: Actions, steps: [Step], component: Component) ->
 
 // Each step lists all that it does of what an earlier step on a dependency spreads. An action is
 // left out only if the step lists one that covers it, from that same earlier step.
-pub spec fn has_every_spread_cause(actions: Actions, components: Components, steps: [Step]) -> Bool {
+pub spec fn has_every_spread_cause(
+  actions: Actions,
+  components: Components,
+  steps: [Step],
+) -> Bool {
   every step in steps {
     every index, earlier in steps {
       if components.depends_on(step.component, earlier.component) {
-        lists_what_spreads(actions, step, index, earlier.action)
+        lists_what_spreads(actions, step.causes, step.action, index, earlier.action)
       }
     }
   }
 }
 
-pub spec fn lists_what_spreads(actions: Actions, step: Step, index: Int, action: Str) -> Bool {
+// The same, for the causes of a step that does `receiver`, and a step at `index` that does
+// `source`.
+pub spec fn lists_what_spreads(
+  actions: Actions,
+  causes: [Cause],
+  receiver: Str,
+  index: Int,
+  source: Str,
+) -> Bool {
   every need: Text {
-    if actions.passes_on(action, need) and actions.covers(step.action, need) {
-      any cause in step.causes {
-        cause.origin is :step(from) and from == index and actions.covers(cause.needs, need)
+    if actions.passes_on(source, need) and actions.covers(receiver, need) {
+      any cause in causes {
+        cause.origin is :step(from)
+          and from == index
+          and actions.passes_on(source, cause.needs)
+          and actions.covers(cause.needs, need)
       }
     }
   }
@@ -90,18 +105,18 @@ pub spec fn is_called_for(actions: Actions, step: Step) -> Bool {
 }
 
 // The cause names one of these steps, which is on a dependency and does spread what the cause
-// needs.
+// needs. It spreads nothing stronger that `step` covers.
 pub spec fn is_spread_by(
   actions: Actions,
   components: Components,
   steps: [Step],
-  component: Str,
+  step: Step,
   cause: Cause,
 ) -> Bool {
   cause.origin is :step(index)
     and index < steps.size
-    and components.depends_on(component, steps[index].component)
-    and actions.spreads(steps[index].action).has(cause.needs)
+    and components.depends_on(step.component, steps[index].component)
+    and actions.hands_over(steps[index].action, step.action, cause.needs)
 }
 
 // Some step on the component is at least as strong as `need`.
@@ -128,5 +143,30 @@ pub proof fn passed_on_is_done(
   if actions.spreads(steps[at].action).first_where(each => actions.covers(each, need))
       is some(spread) {
     prove is_met(actions, steps, dependent.name, Cause { needs: spread, origin: :step(at) })
+  }
+}
+
+// If a step's action spreads from an earlier one, it's among the strongest that do. A stronger one
+// would have a step of its own, which would cover this one.
+pub proof fn spread_step_is_strongest(
+  actions: Actions,
+  steps: [Step],
+  dependent: Component,
+  earlier: Int,
+  at: Int,
+) {
+  require actions.can_list_spreads(),
+    is_kept_up(actions, steps, dependent),
+    has_no_covered_step(actions, steps)
+  require 0 <= earlier < steps.size, dependent.depends_on.has(steps[earlier].component)
+  require 0 <= at < steps.size, steps[at].component == dependent.name
+  require actions.passes_on(steps[earlier].action, steps[at].action)
+  claim actions.spreads(steps[earlier].action).has(steps[at].action)
+
+  if actions.spreads(steps[earlier].action)
+        .first_where(each => actions.covers(each, steps[at].action))
+      is some(spread) {
+    prove is_met(actions, steps, dependent.name, Cause { needs: spread, origin: :step(earlier) })
+    prove actions.covers(steps[at].action, spread)
   }
 }
