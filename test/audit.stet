@@ -7,9 +7,12 @@ const time_limit = 10s
 data TooSlow { about: Text }
 data WrongAnswer { about: Text }
 
-fn restarts() -> Policy {
-  restart = Action { name: "restart", disruption: 1, spreads: ["restart"] }
-  Policy { actions: [restart], rules: [], default: "restart" }
+// Each action spreads itself, and covers the one before. The last is the default.
+fn restarts(count: Int = 1) -> Policy {
+  names = List.filled_by(count, n => "restart{n}")
+  var actions = names.map(name => Action { name, disruption: 1, spreads: [name] })
+  for n in 1..count { actions[n].covers.push(names[n - 1]) }
+  Policy { actions, rules: [], default: names[count - 1] }
 }
 
 // Each tier has this many components, which depend on all those of the tier before.
@@ -41,15 +44,36 @@ fn audit(about: Str, plan: Plan) -> List<List<Int>> {
 }
 
 // One change to the first component restarts them all.
-fn check_one_change(about: Str, components: [Component]) {
-  plan = Planner.new(restarts(), components).plan([change(components[0])])
+fn check_one_change(about: Str, components: [Component], action_count: Int = 1) {
+  plan = Planner.new(restarts(action_count), components).plan([change(components[0])])
   behind = audit(about, plan)
   if behind.size != components.size or behind.any(indexes => indexes != [0]) {
     fail WrongAnswer { about }
   }
 }
 
+// Every component has `count` changes. Behind its step are those, and all of the earlier tiers'.
+fn check_all_changed(about: Str, width: Int, depth: Int, count: Int) {
+  components = tiers(List.filled(depth, width))
+  batch = components.flat_map(each => List.filled_by(count, n => change(each, "field{n}")))
+  expected = List.filled_by(components.size, at => {
+    earlier = List.filled_by((at - at % width) * count, n => Int(n))
+    earlier + List.filled_by(count, n => at * count + n)
+  })
+
+  plan = Planner.new(restarts(), components).plan(batch)
+  if audit(about, plan) != expected { fail WrongAnswer { about } }
+}
+
 fn main() {
   check_one_change("shards and clients", tiers([1, 25_000, 1, 25_000]))
-  check_one_change("a chain", tiers(List.filled(50_000, 1)))
+
+  chain = tiers(List.filled(50_000, 1))
+  check_one_change("a chain", chain)
+  check_one_change("a chain under many actions", chain, action_count: 100)
+  check_one_change("routes that double at each tier", tiers([1] + List.filled(25_000, 2)))
+
+  check_all_changed("a chain with every link changed", width: 1, depth: 2_000, count: 1)
+  check_all_changed("dense tiers with many changes", width: 200, depth: 3, count: 50)
+  check_all_changed("many separate components", width: 50_000, depth: 1, count: 2)
 }
