@@ -52,7 +52,8 @@ demo/main.stet is a slightly larger program.
 | `Planner.new(policy, components)` | Checks the declarations. It fails with a `SetupError` for a repeated or unknown name, a cycle of covers or dependencies, an action that's less disruptive than one it covers, a bound that can't be compared, a scale that lists a text twice, or a link with too few members or a negative count of shared names. |
 | `planner.plan(batch)` | Returns the `changes` and the `steps`. Each step has a `component`, an `action`, its `disruption` and its `causes`. It fails with a `BatchError` for an unknown component, or a field that's changed twice. |
 | `planner.plan_within(batch, limit)` | Returns `now`, the plan for the changes that need no action over the limit on any component that isn't [drained](#draining), and `deferred`, the other changes, each with the worst action that holds it back. [Linked](#links) changes go now together, or are deferred together. It fails as `plan` does. |
-| `plan.changes_behind(step_index)` | Returns the indexes in `plan.changes` of those that lead to a step: each needs something that the step does, directly or by what its own action spreads. |
+| `plan.changes_behind(step_index)` | Returns the indexes in `plan.changes` of those that lead to a step: each needs something that the step does, directly or by what its own action spreads. That depends on the step's component and action, and never on the rest of the batch. |
+| `plan.changes_behind_each_step()` | Returns that list for every step, in the plan's order. Use it for a report or an audit log, since asking about each step of a large plan in turn is [slow](#speed). |
 | `path_of(names)` | Makes a path from a list of names, escaping every dot and backslash. No names make the empty path. It leaves `*` and `?` alone, so in a pattern they'd still be wildcards. |
 
 ## Actions
@@ -218,7 +219,8 @@ The claims are on `Planner.new`, `plan`, `plan_within` and `path_of` in impact.s
 - Which of several equally disruptive actions a deferred change reports.
 - Which links a deferred change names, and their order.
 - That `path_of` escapes even a backslash that could stand for itself.
-- `changes_behind`, the `policy_actions` that a plan carries for it, and printing.
+- `changes_behind` and `changes_behind_each_step`, including that the rest of the batch never affects whether a change is behind a step.
+- The `policy_actions` that a plan carries for those two, and printing.
 
 Besides examples, the tests compare plans and splits with a plain model on 2,000 and 500 random systems, splits on another 1,000 that have links and 1,000 whose components are drained at random, and `Planner.new` with one on 2,000 random sets of declarations.
 
@@ -226,3 +228,5 @@ Besides examples, the tests compare plans and splits with a plain model on 2,000
 Each change is tried against every rule, and each call visits every component. test/large.stet plans 100,000 changes to 50,000 components under 500 rules, which takes about half a second.
 
 A split also tries each change against every link, but never against every other change. The same script splits a group of 100,000 changes under each reach, in well under a second each.
+
+`changes_behind` visits every step behind the one that you ask about. `changes_behind_each_step` goes through the plan once, and in test/audit.stet it answers for 50,000 steps in well under a second. Its answer can itself be large: if each of a chain of n components has a change that spreads to the end, it holds about n²/2 indexes.

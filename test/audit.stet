@@ -33,13 +33,10 @@ fn change(component: Component, path: Str = "port") -> Change {
 
 fn audit(about: Str, plan: Plan) -> List<List<Int>> {
   start = Clock.monotonic()
-  var behind = List<List<Int>>()
-  for at in 0..plan.steps.size {
-    behind.push(plan.changes_behind(at))
-    if Clock.monotonic() - start > time_limit { fail TooSlow { about } }
-  }
-
-  Console.print("{about}: {(Clock.monotonic() - start).ms()} ms")
+  behind = plan.changes_behind_each_step()
+  elapsed = Clock.monotonic() - start
+  Console.print("{about}: {elapsed.ms()} ms")
+  if elapsed > time_limit { fail TooSlow { about } }
   behind
 }
 

@@ -222,6 +222,9 @@ fn check_plan(world: World, plan: Plan) {
   jobs = plan.steps.map(step => (step.component, step.action))
   expect jobs.sorted() == strongest(world, all_jobs(world, plan.changes)).sorted()
 
+  expect plan.changes_behind_each_step()
+    == List.filled_by(plan.steps.size, at => plan.changes_behind(at))
+
   declared = world.policy.actions.map(action => action.name)
   needed_alone = plan.changes.map(change => needed_jobs(world, change))
   for at, step in plan.steps {

@@ -98,7 +98,9 @@ fn reindexing_chain(names: [Str]) -> Planner {
 }
 
 fn behind(plan: Plan) -> List<List<Int>> {
-  List.filled_by(plan.steps.size, at => plan.changes_behind(at))
+  all = plan.changes_behind_each_step()
+  expect all == List.filled_by(plan.steps.size, at => plan.changes_behind(at))
+  all
 }
 
 test "a step lists a weaker action that spreads to it, if it doesn't cover the stronger" {
