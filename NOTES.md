@@ -1,10 +1,5 @@
 # Notes
 
-## Open questions
-The owner asked that a change to a drained component go now, however disruptive it is. In two cases that would break a rule below, so for now the rule wins and the change is deferred.
-- Should it go now even if it spreads an action over the limit to a component in service? Replacing a drained db's disk may restart a live api, under a limit that allows only reloads. For now it's deferred, and reports that restart (rule 6). Draining the api too lets it go.
-- Should it go now even if a link ties it to a change that's deferred? That would apply half of what has to go together. For now it waits with its group (rule 12).
-
 ## Rules that must always hold
 1. Every change gets an action at least as strong as each of its rules demands.
 2. A change that no rule recognizes gets the cautious default.
@@ -38,9 +33,10 @@ The owner asked that a change to a drained component go now, however disruptive 
 - An absent value is neither below nor above anything, so adding or removing a field is neither `:up` nor `:down`.
 - If a scale repeats several texts, the error names the first to come a second time.
 - A rule's pattern has to match the whole path. `disk` doesn't match `disk.size`, nor `disk.size` a change to `disk`.
+- Rules may share a name, and a cause then doesn't say which of them applied.
 - A rule may name a kind that no component has, so that one policy can serve several systems.
 - A rule or a link's member with `kind: ""` is only for components that have no kind. One for every kind leaves `kind` out.
-- Components keep their declared order, except that a dependency is brought forward. A batch's order never affects the order of the steps.
-- If two steps on a component both cover what a cause needs, both list it.
+- Components keep their declared order, except that dependencies are brought forward, in the order in which their dependent lists them. A batch's order never affects the order of the steps.
+- If two steps on a component both cover what a change needs, both list it.
 - In anything that's printed, a control character or a direction mark shows as an escape or as U+FFFD, so a line break in a path can't pass for a step. The data keeps the text as it was given.
 - A program that lists every case of an error in a `match`, or every field of a record in a pattern, may need an edit when the package gains one. Code that builds, reads, compares or prints them needs none.

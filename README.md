@@ -49,12 +49,14 @@ demo/main.stet is a slightly larger program.
 ## Calls
 | Call | What it does |
 |-|-|
-| `Planner.new(policy, components)` | Checks the declarations. It fails with a `SetupError` for a repeated or unknown name, a cycle of covers or dependencies, an action that's less disruptive than one it covers, a bound that can't be compared, a scale that lists a text twice, or a link with too few members or a negative count of shared names. |
+| `Planner.new(policy, components)` | Checks the declarations. It fails with a `SetupError` for a repeated name (though rules may share one), an unknown action or component, a cycle of covers or dependencies, an action that's less disruptive than one it covers, a bound that can't be compared, a scale that lists a text twice, or a link with too few members or a negative count of shared names. |
 | `planner.plan(batch)` | Returns the `changes` and the `steps`. Each step has a `component`, an `action`, its `disruption` and its `causes`. It fails with a `BatchError` for an unknown component, or a field that's changed twice. |
 | `planner.plan_within(batch, limit)` | Returns `now`, the plan for the changes that need no action over the limit on any component that isn't [drained](#draining), and `deferred`, the other changes, each with the worst action that holds it back. [Linked](#links) changes go now together, or are deferred together. It fails as `plan` does. |
 | `plan.changes_behind(step_index)` | Returns the indexes in `plan.changes` of those that lead to a step: each needs something that the step does, directly or by what its own action spreads. That depends on the step's component and action, and never on the rest of the batch. |
 | `plan.changes_behind_each_step()` | Returns that list for every step, in the plan's order. Use it for a report or an audit log, since asking about each step of a large plan in turn is [slow](#speed). |
 | `path_of(names)` | Makes a path from a list of names, escaping every dot and backslash. No names make the empty path. It leaves `*` and `?` alone, so in a pattern they'd still be wildcards. |
+
+A `Plan`, `Change`, `Value`, `Deferred`, `SetupError` or `BatchError` prints, as in `"{plan}"`. A `Split`, `Step`, `Cause`, `Origin`, `Reason`, `Peak` or `Blocker` doesn't, so print its parts. None of them has a JSON form, so callers write their own.
 
 ## Actions
 - `covers` lists the actions that this one makes unnecessary on the same component. It passes down a chain. Being more disruptive doesn't make one action cover another.
@@ -68,6 +70,8 @@ A path is a field's names with dots between them. Read from the left, `\.` is a 
 Make a change's path with `path_of(["hosts", host, "port"])` whenever a name comes from your data.
 
 Two paths with the same names are the same field, as `dirs.C:\tmp` and `dirs.C:\\tmp` are. Plans, deferred changes and errors keep each path as it was given.
+
+**A field is unrelated to those inside it.** A rule for `disk.size` doesn't match a change that removes all of `disk`. A batch may change both, and a split may part them unless a link ties them. The pattern `disk.**` matches both.
 
 ## Rules
 A rule matches a change that meets all of its conditions, and **every rule that matches applies.** A change that none matches gets the policy's `default`. A rule with `needs: []` marks a change as harmless.
@@ -87,6 +91,7 @@ A value is `:int`, `:float`, `:text`, `:bool` or `:absent`. Give each item of a 
 
 - If a rule depends on values that it can't compare, such as `"1TB"` and `"5GB"` under `:numbers`, its actions are planned anyway, and their cause says so. So is the default, unless another rule matches.
 - The same goes for a `:one_of` or `:none_of` that lists values of other types and none of the value's own, whatever the rule's `order`. The types are text, boolean and number, which includes ints, floats and NaN. `:absent` has no type, so any list can tell about it. **A field of mixed types needs a value of each in its list,** as in `[:int(443), :text("443")]`.
+- **A misspelled `kind` matches nothing,** in a rule or in a link's member, and `Planner.new` doesn't refuse it.
 - Adding or removing a field is neither `:up` nor `:down`. If removing `disk.size` is as bad as shrinking it, write a `:removed` rule too.
 - A change whose two values are the same needs nothing. That includes NaN to NaN, whichever NaNs they are. A plan holds and prints its values, so for a secret pass something that differs when it does, such as its version number, and not `"***"`.
 
@@ -202,7 +207,7 @@ A path that `path_of` makes from one or more names is read as exactly those name
 
 A pattern with no `*` or `?` matches the field whose path is spelled the same, and no other.
 
-The claims are on `Planner.new`, `plan`, `plan_within` and `path_of` in impact.stet, and declarations.stet puts them together in terms of what you declared. draining_proofs.stet uses them to compare two planners that drain different components.
+The claims are on `Planner.new`, `plan`, `plan_within` and `path_of` in impact.stet, and declarations.stet puts them together in terms of what you declared. draining_proofs.stet uses them to compare two planners that drain different components. Those about lists and plain patterns are in core/rules.stet and core/paths.stet.
 
 ### Where the proofs stop
 - They're about calls that return. It isn't proved that a call never panics or always ends. The proofs also assume that three internal helpers return wherever a claim uses them: `Actions.new`, `Actions.spreads` and `Actions.disruption`.
@@ -225,8 +230,8 @@ The claims are on `Planner.new`, `plan`, `plan_within` and `path_of` in impact.s
 Besides examples, the tests compare plans and splits with a plain model on 2,000 and 500 random systems, splits on another 1,000 that have links and 1,000 whose components are drained at random, and `Planner.new` with one on 2,000 random sets of declarations.
 
 ## Speed
-Each change is tried against every rule, and each call visits every component. test/large.stet plans 100,000 changes to 50,000 components under 500 rules, which takes about half a second.
+Each change is tried against every rule, and each call visits every component. test/large.stet plans 100,000 changes to 50,000 components under 500 rules, which takes about half a second. Many wildcard rules cost more: 500 like `**.*_port` took 13 s on as many changes.
 
-A split also tries each change against every link, but never against every other change. The same script splits a group of 100,000 changes under each reach, in well under a second each.
+A split also tries each change against every link, but never against every other change. The same script splits a group of 100,000 changes under each reach, in well under a second each. Many links cost time: 20,000 took 30 s on 40,000 changes. A `:dependents` link between densely connected tiers costs memory: with 1,000 proxies that each depend on 1,000 apis, tying 100,000 changes host by host took 3 GB.
 
 `changes_behind` visits every step behind the one that you ask about. `changes_behind_each_step` goes through the plan once, and in test/audit.stet it answers for 50,000 steps in well under a second. Its answer can itself be large: if each of a chain of n components has a change that spreads to the end, it holds about n²/2 indexes.

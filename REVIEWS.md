@@ -1,4 +1,5 @@
 # Reviews
+The bugs from the reviews at 55cba37 and 8c7c957 are fixed, and the owner has settled their other points. README.md and NOTES.md say what holds today.
 
 ## 2027-01-08, at 55cba37
 One minor bug, in how a plan explains a step. I found no wrong step, wrong split or panic.

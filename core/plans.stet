@@ -11,7 +11,7 @@ pub data Plan {
   changes: List<Change>,
   // In the order in which to take them.
   steps: List<Step>,
-  // For `changes_behind`. Each lists all that it covers and spreads, even indirectly.
+  // For tracing changes. Each lists all that it covers and spreads, even indirectly.
   policy_actions: List<Action>,
 }
 
