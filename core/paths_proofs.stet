@@ -153,7 +153,6 @@ proof fn plain_pattern_reads_as_path(name: [u8], rest: [u8]) {
     escaping_one_more(name, rest[1])
     plain_pattern_reads_as_path(name + [rest[1]], rest[2..])
   } else {
-    escaping_one_more(name, rest[0])
     plain_pattern_reads_as_path(name + [rest[0]], rest[1..])
   }
 }

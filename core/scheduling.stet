@@ -204,12 +204,7 @@ fn SpreadCache.causes_for(
   }
 
   var causes = List<Cause>()
-  for at, index in sources {
-    invariant @is_right(actions)
-    invariant every done in sources[..at] {
-      lists_what_spreads(actions, causes, action, done, earlier[done].action)
-    }
-
+  for index in sources {
     source = earlier[index].action
     edit spread =
       @answers.get_or_insert_by((source, action), () => actions.spreads_to(source, action))

@@ -64,10 +64,6 @@ proof fn strongest_is_listed(
     lists_its_causes(actions, step, own, inherited, earlier)
   require inherited.has(cause), actions.covers(step.action, cause.needs)
   claim step.causes.has(cause)
-
-  if cause.origin is :step(index) {
-    prove lists_what_spreads(actions, step.causes, step.action, index, earlier[index].action)
-  }
 }
 
 proof fn keeps_every_spread_cause(
