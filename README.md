@@ -56,7 +56,7 @@ demo/main.stet is a slightly larger program.
 | `plan.changes_behind_each_step()` | Returns that list for every step, in the plan's order. Use it for a report or an audit log, since asking about each step of a large plan in turn is [slow](#speed). |
 | `path_of(names)` | Makes a path from a list of names, escaping every dot and backslash. No names make the empty path. It leaves `*` and `?` alone, so in a pattern they'd still be wildcards. |
 
-A `Plan`, `Change`, `Value`, `Deferred`, `SetupError` or `BatchError` prints, as in `"{plan}"`. A `Split`, `Step`, `Cause`, `Origin`, `Reason`, `Peak` or `Blocker` doesn't, so print its parts. None of them has a JSON form, so callers write their own.
+A `Plan`, `Change`, `Value`, `Deferred`, `SetupError` or `BatchError` prints, as in `"{plan}"`. A `Split`, `Step`, `Cause`, `Origin`, `Reason`, `Peak` or `Blocker` doesn't, so print its parts. The package defines no JSON, and none can be derived for the types that print, so callers write their own.
 
 ## Actions
 - `covers` lists the actions that this one makes unnecessary on the same component. It passes down a chain. Being more disruptive doesn't make one action cover another.
