@@ -158,6 +158,7 @@ pub fn Actions.spreads(self, name: Str) -> List<Text> {
 // The strongest that `receiver` covers of all that `source` spreads. That may include some that
 // `spreads` leaves out, in favor of a stronger one that `receiver` doesn't cover.
 pub fn Actions.spreads_to(self, source: Str, receiver: Str) -> List<Text> {
+  require @has(source)
   claim @are_spread_to(source, receiver, result)
 
   spread = @entry(source).spreads
