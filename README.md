@@ -71,10 +71,10 @@ Make a change's path with `path_of(["hosts", host, "port"])` whenever a name com
 
 Two paths with the same names are the same field, as `dirs.C:\tmp` and `dirs.C:\\tmp` are. Plans, deferred changes and errors keep each path as it was given.
 
-**A field is unrelated to those inside it.** A rule for `disk.size` doesn't match a change that removes all of `disk`. A batch may change both, and a split may part them unless a link ties them. The pattern `disk.**` matches both.
+**A field is unrelated to those inside it.** A pattern has to match the whole path, so a rule for `disk` doesn't match `disk.size`, and a rule for `disk.size` doesn't match a change that removes all of `disk`. A batch may change both, and a split may part them unless a link ties them. The pattern `disk.**` matches both.
 
 ## Rules
-A rule matches a change that meets all of its conditions, and **every rule that matches applies.** A change that none matches gets the policy's `default`. A rule with `needs: []` marks a change as harmless.
+A rule matches a change that meets all of its conditions, and **every rule that matches applies.** A narrow rule never weakens a broad one, unless the broad one lists that path under `except`. A change that none matches gets the policy's `default`. A rule with `needs: []` marks a change as harmless.
 
 | Field | Condition |
 |-|-|
@@ -91,7 +91,7 @@ A value is `:int`, `:float`, `:text`, `:bool` or `:absent`. Give each item of a 
 
 - If a rule depends on values that it can't compare, such as `"1TB"` and `"5GB"` under `:numbers`, its actions are planned anyway, and their cause says so. So is the default, unless another rule matches.
 - The same goes for a `:one_of` or `:none_of` that lists values of other types and none of the value's own, whatever the rule's `order`. The types are text, boolean and number, which includes ints, floats and NaN. `:absent` has no type, so any list can tell about it. **A field of mixed types needs a value of each in its list,** as in `[:int(443), :text("443")]`.
-- **A misspelled `kind` matches nothing,** in a rule or in a link's member, and `Planner.new` doesn't refuse it.
+- **A misspelled `kind` matches nothing,** in a rule or in a link's member, and `Planner.new` doesn't refuse it, so that one policy can serve several systems.
 - Adding or removing a field is neither `:up` nor `:down`. If removing `disk.size` is as bad as shrinking it, write a `:removed` rule too.
 - A change whose two values are the same needs nothing. That includes NaN to NaN, whichever NaNs they are. A plan holds and prints its values, so for a secret pass something that differs when it does, such as its version number, and not `"***"`.
 
