@@ -1,8 +1,5 @@
 import ./components { Component }
-
-fn link_of(name: Str, paths: [Str], reach: Reach = :component) -> Link {
-  Link { name, members: paths.map(path => Member { path }), reach }
-}
+import /tests/helpers { change, link_of }
 
 // Each field is a component and a path, as in "api port".
 fn groups_of(links: [Link], fields: [Str]) -> Groups {
@@ -14,7 +11,7 @@ fn groups_of(links: [Link], fields: [Str]) -> Groups {
 
   batch = fields.map(field => {
     (component, path) = field.cut(' ')
-    Change { component, path: path else "", before: :int(1), after: :int(2) }
+    change(component, path else "")
   })
 
   Links.new(links, components).groups(batch, components)

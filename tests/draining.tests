@@ -1,18 +1,10 @@
-import impact { Action, Change, Component, Link, Member, Planner, Policy, Rule }
-import ./shop { change, outline }
+import impact { Action, Component, Planner, Policy, Rule }
+import ./helpers { change, deferred_lines, ladder, link_of, outline, rule_of }
 
 fn policy(reload_spreads: [Text] = [], restart_spreads: [Text] = []) -> Policy {
   Policy {
-    actions: [
-      Action { name: "reload", disruption: 1, spreads: reload_spreads },
-      Action { name: "restart", disruption: 2, covers: ["reload"], spreads: restart_spreads },
-      Action { name: "replace", disruption: 3, covers: ["restart"] },
-    ],
-    rules: [
-      Rule { name: "cert", path: "cert", needs: ["reload"] },
-      Rule { name: "port", path: "port", needs: ["restart"] },
-      Rule { name: "disk", path: "disk", needs: ["replace"] },
-    ],
+    actions: ladder(reload_spreads, restart_spreads),
+    rules: [rule_of("cert", "reload"), rule_of("port", "restart"), rule_of("disk", "replace")],
     default: "restart",
   }
 }
@@ -31,13 +23,9 @@ fn draining(names: [Text], declared: Policy) -> Planner {
   Planner.new(declared, components.map(each => Component { ..each, drained: names.has(each.name) }))
 }
 
-fn deferred_lines(planner: Planner, batch: [Change], limit: Int = 1) -> List<Text> {
-  planner.plan_within(batch, limit).deferred.map(deferred => "{deferred}")
-}
-
 test "a drained standby's disk is replaced now, while a live one waits" {
   planner = draining(["standby"], policy())
-  expect deferred_lines(planner, disks_and_cert)
+  expect deferred_lines(planner.plan_within(disks_and_cert, 1))
     == ["db disk: 1 -> 2 needs replace of db (disruption 3)"]
   expect "{planner.plan_within(disks_and_cert, 1).now}" == """
     1. replace standby
@@ -48,7 +36,7 @@ test "a drained standby's disk is replaced now, while a live one waits" {
 }
 
 test "a component is in service unless it's declared drained" {
-  expect deferred_lines(Planner.new(policy(), components), disks_and_cert) == [
+  expect deferred_lines(Planner.new(policy(), components).plan_within(disks_and_cert, 1)) == [
     "db disk: 1 -> 2 needs replace of db (disruption 3)",
     "standby disk: 1 -> 2 needs replace of standby (disruption 3)",
   ]
@@ -77,7 +65,8 @@ test "what spreads to a drained component holds nothing back, and keeps its disr
 test "a deferred change reports its worst action on a component in service" {
   planner = draining(["proxy"], policy(restart_spreads: ["replace"]))
   batch = [change("api", "port")]
-  expect deferred_lines(planner, batch) == ["api port: 1 -> 2 needs restart of api (disruption 2)"]
+  expect deferred_lines(planner.plan_within(batch, 1))
+    == ["api port: 1 -> 2 needs restart of api (disruption 2)"]
 
   split = planner.plan_within(batch, 2)
   expect split.deferred == [] and outline(split.now) == ["restart api", "replace proxy"]
@@ -85,27 +74,26 @@ test "a deferred change reports its worst action on a component in service" {
 
 test "an action spreads through a drained component to one in service" {
   planner = draining(["api"], policy(reload_spreads: ["restart"], restart_spreads: ["restart"]))
-  expect deferred_lines(planner, [change("db", "cert")])
+  expect deferred_lines(planner.plan_within([change("db", "cert")], 1))
     == ["db cert: 1 -> 2 needs restart of proxy (disruption 2)"]
 }
 
 test "a change to a drained component waits if it would break the limit on one in service" {
   spreading = policy(restart_spreads: ["restart"])
   batch = [change("api", "disk")]
-  expect deferred_lines(draining(["api"], spreading), batch)
+  expect deferred_lines(draining(["api"], spreading).plan_within(batch, 1))
     == ["api disk: 1 -> 2 needs restart of proxy (disruption 2)"]
-  expect deferred_lines(draining(["api"], spreading), batch, limit: 2) == []
-  expect deferred_lines(draining(["api", "proxy"], spreading), batch) == []
+  expect deferred_lines(draining(["api"], spreading).plan_within(batch, 2)) == []
+  expect deferred_lines(draining(["api", "proxy"], spreading).plan_within(batch, 1)) == []
 }
 
 fn all_linked() -> Policy {
-  link = Link { name: "all", members: [Member { path: "**" }], reach: :system }
-  Policy { ..policy(), links: [link] }
+  Policy { ..policy(), links: [link_of("all", ["**"], :system)] }
 }
 
 test "a change to a drained component waits with its group" {
   batch = [change("standby", "disk"), change("db", "port")]
-  expect deferred_lines(draining(["standby"], all_linked()), batch) == [
+  expect deferred_lines(draining(["standby"], all_linked()).plan_within(batch, 1)) == [
     "standby disk: 1 -> 2 waits for db port: 1 -> 2, which needs restart of db "
       + "(disruption 2; linked by: all)",
     "db port: 1 -> 2 needs restart of db (disruption 2)",
@@ -132,6 +120,6 @@ test "of equally disruptive actions in service, the first that a change leads to
 
   rules = [Rule { name: "cert", path: "cert", needs: ["rekey", "flush"] }]
   planner = draining(["db"], Policy { actions, rules, default: "flush" })
-  expect deferred_lines(planner, [change("db", "cert")])
+  expect deferred_lines(planner.plan_within([change("db", "cert")], 1))
     == ["db cert: 1 -> 2 needs rekey of api (disruption 2)"]
 }

@@ -1,5 +1,6 @@
 import impact { Action, Component, Deferred, Peak, Planner, Policy }
-import ./shop { change, outline, shop }
+import ./helpers { change, outline }
+import ./shop { shop }
 
 test "a change fits if its action is at or under the limit" {
   color = change("web", "theme.color")

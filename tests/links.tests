@@ -1,13 +1,9 @@
-import impact { Action, Change, Component, Deferred, Link, Member, Peak, Planner, Policy, Rule }
-import ./shop { change, outline }
+import impact { Change, Component, Deferred, Link, Member, Peak, Planner, Policy, Rule }
+import ./helpers { change, deferred_lines, ladder, link_of, lone_db, outline, refusal, rule_of }
 
 fn policy(links: [Link], reload_spreads: [Text] = []) -> Policy {
   Policy {
-    actions: [
-      Action { name: "reload", disruption: 1, spreads: reload_spreads },
-      Action { name: "restart", disruption: 2, covers: ["reload"] },
-      Action { name: "replace", disruption: 3, covers: ["restart"] },
-    ],
+    actions: ladder(reload_spreads),
     rules: [
       Rule { name: "certificates", path: "**.cert", needs: ["reload"] },
       Rule { name: "upstream", path: "upstream", needs: ["reload"] },
@@ -29,12 +25,8 @@ const components: List<Component> = [
 
 fn linked(links: [Link]) -> Planner { Planner.new(policy(links), components) }
 
-fn link_of(name: Str, paths: [Str]) -> Link {
-  Link { name, members: paths.map(path => Member { path }) }
-}
-
 const tls = link_of("tls", ["tls.*"])
-const store = Link { ..link_of("store", ["tls.key", "disk"]), reach: :system }
+const store = link_of("store", ["tls.key", "disk"], :system)
 const all = link_of("all", ["**"])
 
 const tls_batch = [
@@ -65,14 +57,14 @@ test "a certificate waits with its key, on that component only" {
 }
 
 test "a link that reaches dependents ties its first member to later ones, one step away" {
-  ports = Link { ..link_of("ports", ["port", "upstream"]), reach: :dependents }
+  ports = link_of("ports", ["port", "upstream"], :dependents)
   upstreams = [change("api", "upstream"), change("proxy", "upstream")]
   expect going_now([ports], [change("db", "port")] + upstreams) == [2]
   expect going_now([ports], [change("api", "port")] + upstreams) == [1]
 }
 
 test "a link that reaches the system ties any components, unless a member is confined to one" {
-  ports = Link { ..link_of("ports", ["port", "upstream"]), reach: :system }
+  ports = link_of("ports", ["port", "upstream"], :system)
   batch = [change("api", "port"), change("api", "upstream"), change("proxy", "upstream")]
   expect going_now([ports], batch) == []
 
@@ -134,23 +126,21 @@ test "links change neither a plan without a limit nor the refusal of a batch" {
   expect planner.plan_within(tls_batch[..] + tls_batch, 1) fails :changed_twice("proxy", "tls.cert")
 }
 
-fn printed(deferred: [Deferred]) -> Text { deferred.map(each => "{each}").join("\n") }
-
 test "a deferred change says which change it waits for, unless none is worse" {
-  deferred = linked([tls]).plan_within(tls_batch, 1).deferred
+  split = linked([tls]).plan_within(tls_batch, 1)
   expected = """
     proxy tls.cert: 1 -> 2 waits for proxy tls.key: 1 -> 2, which needs restart of proxy (disruption 2; linked by: tls)
     proxy tls.key: 1 -> 2 needs restart of proxy (disruption 2)
     """
 
-  expect printed(deferred) == expected
+  expect deferred_lines(split).join("\n") == expected
 
   peak = Peak { component: "proxy", action: "restart", disruption: 2 }
-  expect deferred[0].peak == peak
-  expect deferred[0].waits_for is some(blocker)
+  expect split.deferred[0].peak == peak
+  expect split.deferred[0].waits_for is some(blocker)
     and blocker.change == tls_batch[1]
     and blocker.links == ["tls"]
-  expect deferred[1] == Deferred { change: tls_batch[1], peak }
+  expect split.deferred[1] == Deferred { change: tls_batch[1], peak }
 }
 
 test "a change waits for the earliest of the worst, even if it's over the limit itself" {
@@ -161,7 +151,8 @@ test "a change waits for the earliest of the worst, even if it's over the limit 
     db disk: 1 -> 2 needs replace of db (disruption 3)
     """
 
-  expect printed(linked([tls, store]).plan_within(store_batch, each(1, 2)).deferred) == expected
+  expect deferred_lines(linked([tls, store]).plan_within(store_batch, each(1, 2))).join("\n")
+    == expected
 }
 
 test "a group is held back by what one of its changes spreads" {
@@ -172,7 +163,7 @@ test "a group is held back by what one of its changes spreads" {
     api tls.cert: 1 -> 2 needs restart of proxy (disruption 2)
     """
 
-  expect split.now.changes == [] and printed(split.deferred) == expected
+  expect split.now.changes == [] and deferred_lines(split).join("\n") == expected
 }
 
 test "neither a link's name nor the change that's waited for can start a line" {
@@ -181,43 +172,36 @@ test "neither a link's name nor the change that's waited for can start a line" {
   expect "{split.deferred[0]}"
     == "db note: 1 -> 2 waits for db x\u{fffd}: 1 -> 2, "
       + "which needs restart of db (disruption 2; linked by: a\u{fffd}b)"
-  expect refusal([odd, odd]) == "the link a\u{fffd}b is declared twice"
-}
-
-fn refusal(links: [Link]) -> Text? {
-  _ = linked(links) catch e { return "{e}" }
-  none
+  expect refusal(() => linked([odd, odd])) == "the link a\u{fffd}b is declared twice"
 }
 
 test "a faulty link is refused by its name" {
-  expect refusal([tls, link_of("all", ["**"]), tls]) == "the link tls is declared twice"
-  expect refusal([Link { ..tls, members: [], reach: each(:component, :system, :dependents) }])
-    == "the link tls has no members"
-  expect refusal([Link { ..tls, reach: :dependents }])
+  expect refusal(() => linked([tls, link_of("all", ["**"]), tls]))
+    == "the link tls is declared twice"
+
+  empty = Link { ..tls, members: [], reach: each(:component, :system, :dependents) }
+  expect refusal(() => linked([empty])) == "the link tls has no members"
+  expect refusal(() => linked([Link { ..tls, reach: :dependents }]))
     == "the link tls reaches dependents, so it needs a second member"
-  expect refusal([Link { ..tls, shared_names: -1 }])
+  expect refusal(() => linked([Link { ..tls, shared_names: -1 }]))
     == "the link tls has a negative count of shared names"
 }
 
 test "a member may name a kind that no component has, but not an undeclared component" {
-  expect refusal([Link { ..tls, members: [Member { path: "tls.*", kind: "cdn" }] }]) is none
+  expect refusal(() => linked([Link { ..tls, members: [Member { path: "tls.*", kind: "cdn" }] }]))
+    is none
   members = tls.members + [Member { path: "tls.*", component: "cdn" }]
-  expect refusal([Link { ..tls, members }]) == "no component is named cdn"
+  expect refusal(() => linked([Link { ..tls, members }])) == "no component is named cdn"
 }
 
 test "a link may have the same name as a rule" {
-  expect refusal([link_of("disk", ["disk"])]) is none
+  expect refusal(() => linked([link_of("disk", ["disk"])])) is none
 }
 
 test "a member selects a name that has a backslash in it" {
-  windows = Policy {
-    ..policy([link_of("tls", [`C:\tls.*`])]),
-    rules: [Rule { name: "**.cert", path: "**.cert", needs: ["reload"] }],
-    default: "replace",
-  }
-
+  planner = lone_db([rule_of("**.cert", "reload")], "replace", [link_of("tls", [`C:\tls.*`])])
   batch = [change("db", `C:\tls.cert`), change("db", `C:\tls.key`)]
-  split = Planner.new(windows, [Component { name: "db" }]).plan_within(batch, 1)
+  split = planner.plan_within(batch, 1)
   expect split.now.changes == []
   expect split.deferred.map(deferred => deferred.waits_for?.change) == [batch[1], none]
   expect split.deferred.map(deferred => deferred.peak.action) == ["replace", "replace"]

@@ -1,11 +1,7 @@
 // Rules whose `:one_of` or `:none_of` meets a value of another type.
 
-import impact { Cause, Change, Planner, Rule, Value }
-import ./shop { lone_db, outline }
-
-fn setting(path: Str, before: Value, after: Value) -> Change {
-  Change { component: "db", path, before, after }
-}
+import impact { Cause, Planner, Rule, Value }
+import ./helpers { lone_db, outline, rule_of, setting }
 
 fn port_is_harmless_unless(listed: [Value]) -> Planner {
   lone_db([Rule { name: "port", path: "port", after: :none_of(listed), needs: [] }], "replace")
@@ -39,14 +35,12 @@ test "a list can tell about a text if it has one, or has nothing with a type" {
   expect port_is_harmless_unless(each(lists)).plan([port]).steps == []
 }
 
-fn anything() -> Rule { Rule { name: "**", path: "**", needs: ["reload"] } }
-
 fn tls_off() -> Rule {
   Rule { name: "tls", path: "tls", after: :one_of([:bool(false), :absent]), needs: ["restart"] }
 }
 
 test "a rule whose list can't compare a value is assumed to apply" {
-  planner = lone_db([anything(), tls_off()], "replace")
+  planner = lone_db([rule_of("**", "reload"), tls_off()], "replace")
   expect outline(planner.plan([setting("tls", :bool(false), :bool(true))])) == ["reload db"]
 
   as_text = setting("tls", :text("true"), :text("false"))
@@ -62,6 +56,6 @@ test "a rule whose list can't compare a value is assumed to apply" {
 }
 
 test "a condition that isn't met outweighs a list that can't tell" {
-  planner = lone_db([anything(), Rule { ..tls_off(), direction: :added }], "replace")
+  planner = lone_db([rule_of("**", "reload"), Rule { ..tls_off(), direction: :added }], "replace")
   expect outline(planner.plan([setting("tls", :text("true"), :text("false"))])) == ["reload db"]
 }

@@ -1,7 +1,8 @@
 // Names that have dots and backslashes in them.
 
 import impact { BatchError, Cause, Rule, path_of }
-import ./shop { change, lone_db, outline, shop }
+import ./helpers { change, deferred_lines, lone_db, outline, rule_of }
+import ./shop { shop }
 
 fn by_default(index: Size) -> Cause { Cause { needs: "restart", origin: :change(index, :default) } }
 
@@ -20,7 +21,7 @@ test "a rule matches a name that has a dot in it" {
 
   split = planner.plan_within([moved], 2)
   expect split.now.steps == []
-  expect split.deferred.map(deferred => "{deferred}")
+  expect deferred_lines(split)
     == [`db hosts.a\.com.port: 1 -> 2 needs replace of db (disruption 3)`]
 
   expect outline(planner.plan([change("db", "hosts.a.com.port")])) == ["reload db"]
@@ -51,11 +52,7 @@ test "an escaped dot or backslash is one character" {
 
 // The plan for a change to this path, if the pattern needs a restart and all of `dirs` a reload.
 fn plan_for_dir(pattern: Str, path: Str) -> List<Text> {
-  rules = [
-    Rule { name: "dirs.*", path: "dirs.*", needs: ["reload"] },
-    Rule { name: pattern, path: pattern, needs: ["restart"] },
-  ]
-
+  rules = [rule_of("dirs.*", "reload"), rule_of(pattern, "restart")]
   outline(lone_db(rules, "replace").plan([change("db", path)]))
 }
 

@@ -1,5 +1,6 @@
 import impact { Cause, Change, Rule, Step, Value }
-import ./shop { change, lone_db, outline, shop }
+import ./helpers { change, lone_db, outline, setting }
+import ./shop { shop }
 
 test "a color needs a repaint, and a smaller disk a replacement" {
   expect outline(shop().plan([change("web", "theme.color")])) == ["repaint web"]
@@ -29,13 +30,7 @@ fn falling_ratio() -> Rule {
 
 test "a field that stays NaN needs nothing, whichever NaNs they are" {
   nans = [0.0 / 0.0, F64.from_bits(0x7ff0_0000_0000_0001), F64.from_bits(0xfff8_0000_0000_0002)]
-  same = Change {
-    component: "db",
-    path: "ratio",
-    before: :float(each(nans)),
-    after: :float(each(nans)),
-  }
-
+  same = setting("ratio", :float(each(nans)), :float(each(nans)))
   planner = if each(true, false) { lone_db([falling_ratio()]) } else { lone_db([]) }
   expect planner.plan([same]).steps == []
 
@@ -51,7 +46,7 @@ test "a change to or from NaN is a change that can't be compared" {
     Cause { needs: "restart", origin: :change(0, :default) },
   ]
 
-  plan = lone_db([falling_ratio()]).plan([Change { component: "db", path: "ratio", before, after }])
+  plan = lone_db([falling_ratio()]).plan([setting("ratio", before, after)])
   expect plan.steps == [Step { component: "db", action: "restart", disruption: 2, causes }]
 }
 

@@ -1,5 +1,6 @@
 import impact { Action, BatchError, Change, Component, Planner, Policy, Rule, SetupError, Value }
-import ./shop { change, shop }
+import ./helpers { change }
+import ./shop { shop }
 
 test "a plan prints each step with its causes" {
   resize = Change { component: "web", path: "disk.size", before: :text("1TB"), after: :int(5) }

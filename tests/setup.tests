@@ -3,7 +3,7 @@
 
 import impact { Action, Component, Order, Planner, Policy, Rule, SetupError }
 import random { Rng }
-import ./shop { change, lone_db }
+import ./helpers { change, lone_db, refusal, rule_of }
 
 // A name, and those that it covers or depends on.
 data Node { name: Text, links: List<Text> }
@@ -57,11 +57,6 @@ fn is_well_formed(nodes: [Node]) -> Bool {
   })
 }
 
-fn refusal(policy: Policy, components: [Component]) -> SetupError? {
-  _ = Planner.new(policy, components) catch e { return e }
-  none
-}
-
 test "actions are refused exactly when they have a fault, and the refusal names it" {
   var rng = random.new(u64(each(0..1000)))
   nodes = random_nodes(edit rng)
@@ -72,15 +67,20 @@ test "actions are refused exactly when they have a fault, and the refusal names 
     covers: node.links,
   })
 
-  match refusal(Policy { actions, rules: [], default: "n0" }, []) {
-    none => expect is_well_formed(nodes) and not nodes.any(node => node.links.has(heavy))
-    some(:duplicate_action(name)) => expect is_repeated(nodes, name)
-    some(:unknown_action(name)) => expect is_unknown(nodes, name)
-    some(:cover_cycle(names)) => expect is_cycle(nodes, names)
-    some(:covers_more_disruptive(action, covered)) =>
-      expect covered == heavy and links_of(nodes, action).has(heavy)
-    some(other) => panic("{other}")
+  _ = Planner.new(Policy { actions, rules: [], default: "n0" }, []) catch e {
+    match e {
+      :duplicate_action(name) => expect is_repeated(nodes, name)
+      :unknown_action(name) => expect is_unknown(nodes, name)
+      :cover_cycle(names) => expect is_cycle(nodes, names)
+      :covers_more_disruptive(action, covered) =>
+        expect covered == heavy and links_of(nodes, action).has(heavy)
+      else => panic("{e}")
+    }
+
+    return
   }
+
+  expect is_well_formed(nodes) and not nodes.any(node => node.links.has(heavy))
 }
 
 // Adds what a component depends on, and then the component.
@@ -99,41 +99,34 @@ test "components keep their order unless they have a fault, and then the refusal
     default: "restart",
   }
 
-  match refusal(policy, components) {
-    none => {
-      expect is_well_formed(nodes)
-
-      var order = List<Text>()
-      for node in nodes { bring_forward(nodes, node.name, edit order) }
-      plan = Planner.new(policy, components).plan(nodes.map(node => change(node.name, "size")))
-      expect plan.steps.map(step => step.component) == order
+  planner = Planner.new(policy, components) catch e {
+    match e {
+      :duplicate_component(name) => expect is_repeated(nodes, name)
+      :unknown_component(name) => expect is_unknown(nodes, name)
+      :dependency_cycle(names) => expect is_cycle(nodes, names)
+      else => panic("{e}")
     }
-    some(:duplicate_component(name)) => expect is_repeated(nodes, name)
-    some(:unknown_component(name)) => expect is_unknown(nodes, name)
-    some(:dependency_cycle(names)) => expect is_cycle(nodes, names)
-    some(other) => panic("{other}")
+
+    return
   }
+
+  expect is_well_formed(nodes)
+
+  var order = List<Text>()
+  for node in nodes { bring_forward(nodes, node.name, edit order) }
+  plan = planner.plan(nodes.map(node => change(node.name, "size")))
+  expect plan.steps.map(step => step.component) == order
 }
 
-fn scale_refusal(scale: List<Text>) -> Text? {
-  rules = [
-    Rule { name: "all", path: "**", needs: ["reload"] },
-    Rule {
-      name: "class",
-      path: "class",
-      order: :scale(scale),
-      direction: :down,
-      needs: ["replace"],
-    },
-  ]
-
-  _ = lone_db(rules) catch e { return "{e}" }
-  none
+fn scaled(scale: List<Text>) -> Planner {
+  shrinking = Rule { ..rule_of("class", "replace"), order: :scale(scale), direction: :down }
+  lone_db([rule_of("**", "reload"), shrinking])
 }
 
 test "a scale that lists a text twice is refused" {
-  expect scale_refusal(["l", "s", "m", "l"]) == `the rule class has a scale that lists "l" twice`
-  expect scale_refusal(["l", "L"]) is none
+  expect refusal(() => scaled(["l", "s", "m", "l"]))
+    == `the rule class has a scale that lists "l" twice`
+  expect refusal(() => scaled(["l", "L"])) is none
 }
 
 test "the refusal names the rule and the first text to repeat, even if nothing uses the scale" {

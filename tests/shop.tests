@@ -1,6 +1,6 @@
-// Small systems that several tests share.
+// A small system that several tests share.
 
-import impact { Action, Change, Component, Plan, Planner, Policy, Rule }
+import impact { Action, Component, Planner, Policy, Rule }
 
 pub fn shop() -> Planner {
   policy = Policy {
@@ -36,23 +36,4 @@ pub fn shop() -> Planner {
     Component { name: "api", depends_on: ["db"] },
     Component { name: "db", kind: "database" },
   ])
-}
-
-// One component, db, under these rules.
-pub fn lone_db(rules: [Rule], default: Str = "restart") -> Planner {
-  actions = [
-    Action { name: "reload", disruption: 1 },
-    Action { name: "restart", disruption: 2, covers: ["reload"] },
-    Action { name: "replace", disruption: 3, covers: ["restart"] },
-  ]
-
-  Planner.new(Policy { actions, rules, default }, [Component { name: "db" }])
-}
-
-pub fn change(component: Str, path: Str, before: Int = 1, after: Int = 2) -> Change {
-  Change { component, path, before: :int(before), after: :int(after) }
-}
-
-pub fn outline(plan: Plan) -> List<Text> {
-  plan.steps.map(step => "{step.action} {step.component}")
 }

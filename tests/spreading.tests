@@ -1,5 +1,6 @@
-import impact { Action, Cause, Component, Plan, Planner, Policy, Rule }
-import ./shop { change, outline, shop }
+import impact { Action, Cause, Component, Planner, Policy }
+import ./helpers { behind, change, outline, rule_of }
+import ./shop { shop }
 
 test "an action spreads to direct dependents, and no further unless theirs spreads too" {
   expect outline(shop().plan([change("db", "memory")])) == ["restart db", "reconnect api"]
@@ -33,7 +34,7 @@ test "a cause is listed by every step that covers it, and by no other" {
     Action { name: "repaint", disruption: 1 },
   ]
 
-  rules = actions.map(each => Rule { name: each.name, path: each.name, needs: [each.name] })
+  rules = actions.map(each => rule_of(each.name, each.name))
   planner = Planner.new(Policy { actions, rules, default: "restart" }, [Component { name: "db" }])
   plan = planner.plan(actions.map(each => change("db", each.name)))
   expect plan.steps.map(step => step.causes.map(cause => cause.needs).join(" "))
@@ -86,21 +87,10 @@ fn reindexing_chain(names: [Str]) -> Planner {
     Action { name: "reindex", disruption: 2, covers: ["reload"] },
   ]
 
-  rules = [
-    Rule { name: "cert", path: "cert", needs: ["reload"] },
-    Rule { name: "port", path: "port", needs: ["restart"] },
-    Rule { name: "schema", path: "schema", needs: ["reindex"] },
-  ]
-
+  rules = [rule_of("cert", "reload"), rule_of("port", "restart"), rule_of("schema", "reindex")]
   var components = names.map(name => Component { name })
   for at in 1..names.size { components[at].depends_on.push(names[at - 1]) }
   Planner.new(Policy { actions, rules, default: "restart" }, components)
-}
-
-fn behind(plan: Plan) -> List<List<Int>> {
-  all = plan.changes_behind_each_step()
-  expect all == List.filled_by(plan.steps.size, at => plan.changes_behind(at))
-  all
 }
 
 test "a step lists a weaker action that spreads to it, if it doesn't cover the stronger" {
