@@ -300,25 +300,6 @@ fn check_peak(world: World, deferred: Deferred, change: Change) {
   expect jobs_in_service(world, [change]).has((peak.component, peak.action))
 }
 
-test "without links, a change is held back exactly when it would break the limit" {
-  world = random_world(each(0..500))
-  limit = each(-1..5)
-  split = Planner.new(world.policy, world.components).plan_within(world.batch, limit)
-  check_plan(world, split.now)
-  expect split.now.steps.all(step => step.disruption <= limit)
-
-  too_much = world.batch.filter(change => worst(world, [change]) is some(n) and n > limit)
-  held_back = exactly(too_much)
-  expect exactly(split.deferred.map(deferred => deferred.change)) == held_back
-  expect exactly(split.now.changes)
-    == exactly(world.batch).filter(change => not held_back.has(change))
-
-  for deferred in split.deferred {
-    expect deferred.waits_for is none
-    check_peak(world, deferred, deferred.change)
-  }
-}
-
 fn names_in(path: Str) -> List<Text> {
   match path {
     `a\.x` => ["a.x"]
@@ -423,6 +404,10 @@ fn check_split(world: World, limit: Int) {
 
   expect exactly(split.now.changes) == exactly(fitting)
   expect exactly(split.deferred.map(deferred => deferred.change)) == exactly(held_back)
+}
+
+test "without links, a change is held back exactly when it would break the limit" {
+  check_split(random_world(each(0..500)), each(-1..5))
 }
 
 test "a change is held back exactly when its group would break the limit, and says why" {

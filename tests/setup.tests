@@ -5,54 +5,54 @@ import impact { Action, Component, Order, Planner, Policy, Rule, SetupError }
 import random { Rng }
 import ./helpers { change, lone_db, refusal, rule_of }
 
-// A name, and those that it covers or depends on.
-data Node { name: Text, links: List<Text> }
+// An action with an edge to each that it covers, or a component with one to each dependency.
+data Node { name: Text, edges: List<Text> }
 
-// Now and then a name is repeated, or a link is unknown, repeated or part of a cycle.
+// Now and then a name is repeated, or an edge is unknown, repeated or part of a cycle.
 fn random_nodes(edit rng: Rng) -> List<Node> {
   count = 1 + rng.below(6)
   var nodes = List<Node>()
   for at in 0..count {
-    var links = List<Text>()
+    var edges = List<Text>()
     for _ in 0..rng.below(min(at + 2, 4)) {
       if rng.below(8) == 0 {
-        links.push("n{rng.below(count + 1)}")
+        edges.push("n{rng.below(count + 1)}")
       } else if at > 0 {
-        links.push("n{rng.below(at)}")
+        edges.push("n{rng.below(at)}")
       }
     }
 
-    nodes.push(Node { name: "n{if rng.below(30) == 0 { 0 } else { at }}", links })
+    nodes.push(Node { name: "n{if rng.below(30) == 0 { 0 } else { at }}", edges })
   }
 
   rng.shuffle(edit nodes)
   nodes
 }
 
-fn links_of(nodes: [Node], name: Str) -> List<Text> {
-  nodes.filter(node => node.name == name).flat_map(node => node.links)
+fn edges_of(nodes: [Node], name: Str) -> List<Text> {
+  nodes.filter(node => node.name == name).flat_map(node => node.edges)
 }
 
-// Whether `length` links can be followed from this name.
+// Whether `length` edges can be followed from this name.
 fn has_walk(nodes: [Node], name: Str, length: Int) -> Bool {
-  length == 0 or links_of(nodes, name).any(next => has_walk(nodes, next, length - 1))
+  length == 0 or edges_of(nodes, name).any(next => has_walk(nodes, next, length - 1))
 }
 
 fn is_repeated(nodes: [Node], name: Str) -> Bool { nodes.count(node => node.name == name) > 1 }
 
 fn is_unknown(nodes: [Node], name: Str) -> Bool {
-  nodes.any(node => node.links.has(name)) and nodes.all(node => node.name != name)
+  nodes.any(node => node.edges.has(name)) and nodes.all(node => node.name != name)
 }
 
 fn is_cycle(nodes: [Node], names: [Text]) -> Bool {
   names.size > 0
-    and every at, name in names { links_of(nodes, name).has(names[(at + 1) % names.size]) }
+    and every at, name in names { edges_of(nodes, name).has(names[(at + 1) % names.size]) }
 }
 
 fn is_well_formed(nodes: [Node]) -> Bool {
   nodes.all(node => {
     not is_repeated(nodes, node.name)
-      and not node.links.any(name => is_unknown(nodes, name))
+      and not node.edges.any(name => is_unknown(nodes, name))
       and not has_walk(nodes, node.name, nodes.size)
   })
 }
@@ -64,7 +64,7 @@ test "actions are refused exactly when they have a fault, and the refusal names 
   actions = nodes.map(node => Action {
     name: node.name,
     disruption: if node.name == heavy { 1 } else { 0 },
-    covers: node.links,
+    covers: node.edges,
   })
 
   _ = Planner.new(Policy { actions, rules: [], default: "n0" }, []) catch e {
@@ -73,26 +73,26 @@ test "actions are refused exactly when they have a fault, and the refusal names 
       :unknown_action(name) => expect is_unknown(nodes, name)
       :cover_cycle(names) => expect is_cycle(nodes, names)
       :covers_more_disruptive(action, covered) =>
-        expect covered == heavy and links_of(nodes, action).has(heavy)
+        expect covered == heavy and edges_of(nodes, action).has(heavy)
       else => panic("{e}")
     }
 
     return
   }
 
-  expect is_well_formed(nodes) and not nodes.any(node => node.links.has(heavy))
+  expect is_well_formed(nodes) and not nodes.any(node => node.edges.has(heavy))
 }
 
 // Adds what a component depends on, and then the component.
 fn bring_forward(nodes: [Node], name: Str, edit order: List<Text>) {
-  for dependency in links_of(nodes, name) { bring_forward(nodes, dependency, edit order) }
+  for dependency in edges_of(nodes, name) { bring_forward(nodes, dependency, edit order) }
   order.push_unique(name)
 }
 
 test "components keep their order unless they have a fault, and then the refusal names it" {
   var rng = random.new(u64(each(0..1000)))
   nodes = random_nodes(edit rng)
-  components = nodes.map(node => Component { name: node.name, depends_on: node.links })
+  components = nodes.map(node => Component { name: node.name, depends_on: node.edges })
   policy = Policy {
     actions: [Action { name: "restart", disruption: 1 }],
     rules: [],
