@@ -1,5 +1,7 @@
 import impact { Change, Component, Deferred, Link, Member, Peak, Planner, Policy, Rule }
-import ./helpers { change, deferred_lines, ladder, link_of, lone_db, outline, refusal, rule_of }
+import ./helpers {
+  change, deferred_lines, ladder, link_of, lone_db, outline, refusal, rule_of, setting,
+}
 
 fn policy(links: [Link], reload_spreads: [Text] = []) -> Policy {
   Policy {
@@ -187,6 +189,23 @@ test "a faulty link is refused by its name" {
     == "the link tls has a negative count of shared names"
 }
 
+test "of a link's faults the first is reported, and only if all else is sound" {
+  members = [Member { path: "tls.*", component: "cdn" }]
+  var faulty = Link { name: "tls", members, reach: :dependents, shared_names: -1 }
+  db = Component { name: "db" }
+  expect refusal(() => Planner.new(policy([faulty]), [db, db]))
+    == "the component db is declared twice"
+  expect refusal(() => linked([tls, faulty])) == "the link tls is declared twice"
+  expect refusal(() => linked([faulty]))
+    == "the link tls reaches dependents, so it needs a second member"
+
+  faulty.reach = :component
+  expect refusal(() => linked([faulty])) == "the link tls has a negative count of shared names"
+
+  faulty.shared_names = 0
+  expect refusal(() => linked([faulty])) == "no component is named cdn"
+}
+
 test "a member may name a kind that no component has, but not an undeclared component" {
   expect refusal(() => linked([Link { ..tls, members: [Member { path: "tls.*", kind: "cdn" }] }]))
     is none
@@ -205,4 +224,27 @@ test "a member selects a name that has a backslash in it" {
   expect split.now.changes == []
   expect split.deferred.map(deferred => deferred.waits_for?.change) == [batch[1], none]
   expect split.deferred.map(deferred => deferred.peak.action) == ["replace", "replace"]
+}
+
+const disk_batch = [setting("disk", :bool(true), :absent), change("db", "disk.size")]
+
+fn disk_planner(links: [Link]) -> Planner {
+  lone_db([rule_of("**", "reload"), rule_of("disk.size", "replace")], "replace", links)
+}
+
+test "a batch may change a field and one inside it, and a split may part them" {
+  links: List<Link> = each([], [link_of("k", ["disk.*"])])
+  expect outline(disk_planner(links).plan(disk_batch)) == ["replace db"]
+
+  split = disk_planner(links).plan_within(disk_batch, 1)
+  expect split.now.changes == [disk_batch[0]] and outline(split.now) == ["reload db"]
+  expect split.deferred.map(deferred => deferred.change) == [disk_batch[1]]
+}
+
+test "a link keeps a field with one inside it, if its member matches both" {
+  split = disk_planner([link_of("k", ["disk.**"])]).plan_within(disk_batch, 1)
+  expect split.now.changes == []
+  expect deferred_lines(split)[0]
+    == "db disk: true -> (absent) waits for db disk.size: 1 -> 2, "
+      + "which needs replace of db (disruption 3; linked by: k)"
 }

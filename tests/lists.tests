@@ -59,3 +59,21 @@ test "a condition that isn't met outweighs a list that can't tell" {
   planner = lone_db([rule_of("**", "reload"), Rule { ..tls_off(), direction: :added }], "replace")
   expect outline(planner.plan([setting("tls", :text("true"), :text("false"))])) == ["reload db"]
 }
+
+test "a list goes by a value's type, and not by its rule's scale" {
+  was_large = Rule {
+    ..rule_of("class", "restart"),
+    order: :scale(["small", "large"]),
+    before: :one_of([:text("large")]),
+  }
+
+  planner = lone_db([rule_of("**", "reload"), was_large], "replace")
+  expect "{planner.plan([setting("class", :int(3), :text("small"))])}" == """
+    1. restart db
+       db class: 3 -> "small" needs reload (rule: **)
+       db class: 3 -> "small" needs restart (can't compare the values, so assuming rule: class)
+    """
+
+  before = each(Value.text("huge"), Value.absent)
+  expect outline(planner.plan([setting("class", before, :text("small"))])) == ["reload db"]
+}

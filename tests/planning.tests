@@ -1,5 +1,5 @@
-import impact { Cause, Change, Rule, Step, Value }
-import ./helpers { change, lone_db, outline, setting }
+import impact { Cause, Change, Component, Planner, Policy, Rule, Step, Value }
+import ./helpers { change, ladder, lone_db, outline, rule_of, setting }
 import ./shop { shop }
 
 test "a color needs a repaint, and a smaller disk a replacement" {
@@ -91,6 +91,29 @@ test "a component comes after one that it depends on through a component with no
   batch = [change("web", "theme.color"), change("db", "schema")]
   expect outline(shop().plan(batch)) == ["migrate db", "repaint web"]
   expect outline(shop().plan_within(batch, 2).now) == ["migrate db", "repaint web"]
+}
+
+test "dependencies are brought forward in the order in which their dependent lists them" {
+  (first, second) = each(("cache", "db"), ("db", "cache"))
+  policy = Policy { actions: ladder(), rules: [rule_of("port", "restart")], default: "replace" }
+  planner = Planner.new(policy, [
+    Component { name: "web", depends_on: [first, second] },
+    Component { name: "db" },
+    Component { name: "cache" },
+  ])
+
+  plan = planner.plan([change("db", "port"), change("cache", "port")])
+  expect outline(plan) == ["restart {first}", "restart {second}"]
+}
+
+test "rules that share a name all apply, and give one cause for each action" {
+  rules = [rule_of("tls.*", "reload"), rule_of("**.key", "restart"), rule_of("tls.key", "reload")]
+  planner = lone_db(rules.map(rule => Rule { ..rule, name: "tls" }), "replace")
+  expect "{planner.plan([change("db", "tls.key")])}" == """
+    1. restart db
+       db tls.key: 1 -> 2 needs reload (rule: tls)
+       db tls.key: 1 -> 2 needs restart (rule: tls)
+    """
 }
 
 test "a rule for one kind of component leaves the others to the default" {

@@ -1,5 +1,5 @@
 import impact { Action, Cause, Component, Planner, Policy }
-import ./helpers { behind, change, outline, rule_of }
+import ./helpers { behind, change, ladder, outline, rule_of }
 import ./shop { shop }
 
 test "an action spreads to direct dependents, and no further unless theirs spreads too" {
@@ -117,4 +117,21 @@ test "a change stays behind a step when a stronger action takes over on the way 
   expect outline(plan) == ["reload db", "restart api", "restart web", "reindex web"]
   expect "{plan}".lines().last() == "   reload spreads from step 2 (restart api)"
   expect behind(plan) == [[0], [0, 2], [0, 2], [0, 1, 2]]
+}
+
+test "the part that goes now counts only its own changes in tracing them" {
+  rules = [rule_of("port", "restart"), rule_of("cert", "reload")]
+  policy = Policy { actions: ladder(reload_spreads: ["reload"]), rules, default: "replace" }
+  components = [Component { name: "db" }, Component { name: "api", depends_on: ["db"] }]
+  planner = Planner.new(policy, components)
+  batch = [change("db", "port"), change("api", "cert"), change("db", "cert")]
+
+  plan = planner.plan(batch)
+  expect outline(plan) == ["restart db", "reload api"] and behind(plan) == [[0, 2], [0, 1, 2]]
+
+  now = planner.plan_within(batch, 1).now
+  expect outline(now) == ["reload db", "reload api"] and behind(now) == [[1], [0, 1]]
+
+  nothing = planner.plan_within(batch, 0).now
+  expect nothing.steps == [] and behind(nothing) == []
 }
