@@ -210,7 +210,7 @@ A pattern with no `*` or `?` matches the field whose path is spelled the same, a
 The claims are on `Planner.new`, `plan`, `plan_within` and `path_of` in impact.stet, and declarations.stet puts them together in terms of what you declared. draining_proofs.stet uses them to compare two planners that drain different components. Those about lists and plain patterns are in core/rules.stet and core/paths.stet.
 
 ### Where the proofs stop
-- They're about calls that return. It isn't proved that a call never panics or always ends. The proofs also assume that three internal helpers return wherever a claim uses them: `Actions.new`, `Actions.spreads` and `Actions.disruption`.
+- They're about calls that return. It isn't proved that a call never panics or always ends. The proofs also assume that three internal helpers return wherever a claim uses them: `Actions.new`, `Actions.strongest_spreads` and `Actions.disruption`.
 - What a pattern's name matches if it has a `*` or a `?`, even an escaped one, is left to Stet's `glob` library, and is only tested here.
 - A `:custom` order's answers are taken as they come.
 

@@ -66,7 +66,7 @@ pub proof fn dependents_are_kept_up(
       }
     }
   } by {
-    prove planner.actions.passes_on(action.name, need)
+    prove planner.actions.spreads(action.name, need)
     passed_on_is_done(
       planner.actions,
       plan.steps,
@@ -212,7 +212,7 @@ proof fn peak_is_reached(planner: Planner, plan: Plan, component: Str, action: S
     prove every dependent in planner.components.ordered {
       every spread: Text {
         if dependent.depends_on.has(component)
-            and planner.actions.passes_on(action, spread)
+            and planner.actions.spreads(action, spread)
             and leads_to(planner.actions, planner.components, dependent.name, spread, peak) {
           reaches(planner, plan, peak)
         }

@@ -160,16 +160,17 @@ proof fn peak_counted_before(
   prove every dependent in after.components.ordered {
     every spread: Text {
       if dependent.depends_on.has(component)
-          and after.actions.passes_on(action, spread)
+          and after.actions.spreads(action, spread)
           and leads_to(after.actions, after.components, dependent.name, spread, peak) {
         before.peaks.height(before.actions, component, stronger) >= peak.disruption
       }
     }
   } by {
-    prove before.actions.passes_on(stronger, spread)
+    prove before.actions.spreads(stronger, spread)
     prove after.components.depends_on(dependent.name, component)
     prove before.components.depends_on(dependent.name, component)
-    if before.actions.spreads(stronger).first_where(each => before.actions.covers(each, spread))
+    if before.actions.strongest_spreads(stronger)
+          .first_where(each => before.actions.covers(each, spread))
         is some(next) {
       peak_counted_before(before, after, dependent.name, next, spread, peak)
     }
@@ -216,8 +217,7 @@ proof fn spread_is_done(
 ) {
   require every each in planner.components.ordered { is_kept_up(planner.actions, plan.steps, each) }
   require does(planner.actions, plan.steps, component, action)
-  require planner.components.depends_on(dependent, component),
-    planner.actions.passes_on(action, need)
+  require planner.components.depends_on(dependent, component), planner.actions.spreads(action, need)
   claim does(planner.actions, plan.steps, dependent, need)
 
   if plan.steps.find_where(

@@ -76,7 +76,7 @@ pub type Planner {
 }
   claim @peaks.is_complete(@actions, @components)
   claim @peaks.are_real(@actions, @components)
-  claim @actions.can_list_spreads()
+  claim @actions.can_list_strongest_spreads()
 
 pub fn Planner.new(policy: Policy, declared: [Component]) -> Planner fails SetupError {
   claim if succeeds { result.is_built_from(policy, declared) }

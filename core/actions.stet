@@ -107,7 +107,7 @@ fn Actions.add(edit self, action: Action, position: Int) {
 
     invariant every other: Text {
       spreads.has(other)
-        == (action.spreads.has(other) or action.covers[..at].any(done => @passes_on(done, other)))
+        == (action.spreads.has(other) or action.covers[..at].any(done => @spreads(done, other)))
     }
 
     weaker = @entries.get(name) else fail SetupError.unknown_action(name)
@@ -138,16 +138,16 @@ pub fn Actions.covers(self, action: Str, other: Str) -> Bool {
 
 // What a component needs once this action is done to one that it depends on. An action spreads all
 // that the ones it covers do, or dropping a covered action would leave the dependents stale.
-pub fn Actions.spreads(self, name: Str) -> List<Text> {
-  claim every spread in result { @passes_on(name, spread) }
+pub fn Actions.strongest_spreads(self, name: Str) -> List<Text> {
+  claim every spread in result { @spreads(name, spread) }
   claim every spread in result {
     every other: Text {
-      if @passes_on(name, other) and @covers(other, spread) { other == spread }
+      if @spreads(name, other) and @covers(other, spread) { other == spread }
     }
   }
 
   claim every need: Text {
-    if @passes_on(name, need) {
+    if @spreads(name, need) {
       any spread in result { @covers(spread, need) }
     }
   }
@@ -156,10 +156,10 @@ pub fn Actions.spreads(self, name: Str) -> List<Text> {
 }
 
 // The strongest that `receiver` covers of all that `source` spreads. That may include some that
-// `spreads` leaves out, in favor of a stronger one that `receiver` doesn't cover.
-pub fn Actions.spreads_to(self, source: Str, receiver: Str) -> List<Text> {
+// `strongest_spreads` leaves out, in favor of a stronger one that `receiver` doesn't cover.
+pub fn Actions.strongest_spreads_to(self, source: Str, receiver: Str) -> List<Text> {
   require @has(source)
-  claim @are_spread_to(source, receiver, result)
+  claim @are_strongest_spreads_to(source, receiver, result)
 
   spread = @entry(source).spreads
   @strongest(spread.filter_map(need => if @covers(receiver, need) { need } else { none }))
@@ -175,17 +175,17 @@ pub fn Actions.in_full(self) -> List<Action> {
   })
 }
 
-// Each action, paired with each one that it spreads.
+// Each action, paired with each of the strongest that it spreads.
 pub fn Actions.spreading_pairs(self) -> List<(Text, Text)> {
-  claim @can_list_spreads()
-  claim every pair in result { @passes_on(pair.0, pair.1) }
+  claim @can_list_strongest_spreads()
+  claim every pair in result { @spreads(pair.0, pair.1) }
   claim every action: Text {
     if @has(action) {
-      every spread in @spreads(action) { result.has((action, spread)) }
+      every spread in @strongest_spreads(action) { result.has((action, spread)) }
     }
   }
 
-  @entries.keys().flat_map(action => @spreads(action).map(spread => (action, spread)))
+  @entries.keys().flat_map(action => @strongest_spreads(action).map(spread => (action, spread)))
 }
 
 // Drops repeats and whatever another of `needs` covers, and returns the rest in declared order.
@@ -242,32 +242,38 @@ pub spec fn Actions.none_covers_another(self, names: [Text]) -> Bool {
 }
 
 // Whether the action, or one that it covers, was declared to spread `other`.
-pub spec fn Actions.passes_on(self, action: Str, other: Str) -> Bool {
+pub spec fn Actions.spreads(self, action: Str, other: Str) -> Bool {
   @entries.get(action) is some(entry) and entry.spreads.has(other)
 }
 
 // `source` spreads the need and `receiver` covers it, and no other such action covers it.
-pub spec fn Actions.hands_over(self, source: Str, receiver: Str, need: Str) -> Bool {
-  @passes_on(source, need) and @covers(receiver, need) and every other: Text {
-    if @passes_on(source, other) and @covers(receiver, other) and @covers(other, need) {
+pub spec fn Actions.is_strongest_spread_to(self, source: Str, receiver: Str, need: Str) -> Bool {
+  @spreads(source, need) and @covers(receiver, need) and every other: Text {
+    if @spreads(source, other) and @covers(receiver, other) and @covers(other, need) {
       other == need
     }
   }
 }
 
 // Each of these is handed over, and they cover all that `source` spreads and `receiver` covers.
-pub spec fn Actions.are_spread_to(self, source: Str, receiver: Str, needs: [Text]) -> Bool {
-  (every need in needs { @hands_over(source, receiver, need) }) and every other: Text {
-    if @passes_on(source, other) and @covers(receiver, other) {
+pub spec fn Actions.are_strongest_spreads_to(
+  self,
+  source: Str,
+  receiver: Str,
+  needs: [Text],
+) -> Bool {
+  (every need in needs { @is_strongest_spread_to(source, receiver, need) }) and every other: Text {
+    if @spreads(source, other) and @covers(receiver, other) {
       any need in needs { @covers(need, other) }
     }
   }
 }
 
-// A proof can only use the claims of `spreads` where it's known not to panic.
-pub spec fn Actions.can_list_spreads(self) -> Bool {
+// A proof can only use the claims of `strongest_spreads` where it's known not to panic. That isn't
+// proved from the tables. It's known once `spreading_pairs` has called it for every action.
+pub spec fn Actions.can_list_strongest_spreads(self) -> Bool {
   every action: Text {
-    if @has(action) { @spreads(action) returns _ }
+    if @has(action) { @strongest_spreads(action) returns _ }
   }
 }
 
@@ -295,8 +301,8 @@ spec fn Actions.describes(self, action: Action, position: Int) -> Bool {
         == (other == action.name or any weaker in action.covers { @covers(weaker, other) })
     })
     and every other: Text {
-      @passes_on(action.name, other)
-        == (action.spreads.has(other) or any weaker in action.covers { @passes_on(weaker, other) })
+      @spreads(action.name, other)
+        == (action.spreads.has(other) or any weaker in action.covers { @spreads(weaker, other) })
     }
 }
 
@@ -308,7 +314,7 @@ pub proof fn stronger_does_no_less(actions: Actions, stronger: Str, action: Str)
   }
 
   claim every spread: Text {
-    if actions.passes_on(action, spread) { actions.passes_on(stronger, spread) }
+    if actions.spreads(action, spread) { actions.spreads(stronger, spread) }
   }
 }
 

@@ -39,12 +39,12 @@ test "an action spreads the strongest of what it and all below it do" {
     action("other", []),
   ])
 
-  expect actions.spreads(each("top", "middle", "bottom")) == ["strong", "other"]
-  expect actions.spreads("strong") == []
+  expect actions.strongest_spreads(each("top", "middle", "bottom")) == ["strong", "other"]
+  expect actions.strongest_spreads("strong") == []
 
-  expect actions.spreads_to("top", "strong") == ["strong"]
-  expect actions.spreads_to("top", "weak") == ["weak"]
-  expect actions.spreads_to("middle", "weak") == []
+  expect actions.strongest_spreads_to("top", "strong") == ["strong"]
+  expect actions.strongest_spreads_to("top", "weak") == ["weak"]
+  expect actions.strongest_spreads_to("middle", "weak") == []
 }
 
 test "actions that contradict each other are refused" {

@@ -28,7 +28,7 @@ pub spec fn has_no_covered_step(actions: Actions, steps: [Step]) -> Bool {
 pub spec fn is_kept_up(actions: Actions, steps: [Step], component: Component) -> Bool {
   every index, step in steps {
     if component.depends_on.has(step.component) {
-      every needs in actions.spreads(step.action) {
+      every needs in actions.strongest_spreads(step.action) {
         is_met(actions, steps, component.name, Cause { needs, origin: :step(index) })
       }
     }
@@ -61,11 +61,11 @@ pub spec fn lists_what_spreads(
   source: Str,
 ) -> Bool {
   every need: Text {
-    if actions.passes_on(source, need) and actions.covers(receiver, need) {
+    if actions.spreads(source, need) and actions.covers(receiver, need) {
       any cause in causes {
         cause.origin is :step(from)
           and from == index
-          and actions.passes_on(source, cause.needs)
+          and actions.spreads(source, cause.needs)
           and actions.covers(cause.needs, need)
       }
     }
@@ -116,7 +116,7 @@ pub spec fn is_spread_by(
   cause.origin is :step(index)
     and index < steps.size
     and components.depends_on(step.component, steps[index].component)
-    and actions.hands_over(steps[index].action, step.action, cause.needs)
+    and actions.is_strongest_spread_to(steps[index].action, step.action, cause.needs)
 }
 
 // Some step on the component is at least as strong as `need`.
@@ -134,13 +134,13 @@ pub proof fn passed_on_is_done(
   at: Int,
   need: Str,
 ) {
-  require actions.can_list_spreads(), is_kept_up(actions, steps, dependent)
+  require actions.can_list_strongest_spreads(), is_kept_up(actions, steps, dependent)
   require 0 <= at < steps.size, dependent.depends_on.has(steps[at].component)
-  require actions.passes_on(steps[at].action, need)
+  require actions.spreads(steps[at].action, need)
   claim does(actions, steps, dependent.name, need)
 
   // This is the spread action that covers the need.
-  if actions.spreads(steps[at].action).first_where(each => actions.covers(each, need))
+  if actions.strongest_spreads(steps[at].action).first_where(each => actions.covers(each, need))
       is some(spread) {
     prove is_met(actions, steps, dependent.name, Cause { needs: spread, origin: :step(at) })
   }
@@ -155,15 +155,15 @@ pub proof fn spread_step_is_strongest(
   earlier: Int,
   at: Int,
 ) {
-  require actions.can_list_spreads(),
+  require actions.can_list_strongest_spreads(),
     is_kept_up(actions, steps, dependent),
     has_no_covered_step(actions, steps)
   require 0 <= earlier < steps.size, dependent.depends_on.has(steps[earlier].component)
   require 0 <= at < steps.size, steps[at].component == dependent.name
-  require actions.passes_on(steps[earlier].action, steps[at].action)
-  claim actions.spreads(steps[earlier].action).has(steps[at].action)
+  require actions.spreads(steps[earlier].action, steps[at].action)
+  claim actions.strongest_spreads(steps[earlier].action).has(steps[at].action)
 
-  if actions.spreads(steps[earlier].action)
+  if actions.strongest_spreads(steps[earlier].action)
         .first_where(each => actions.covers(each, steps[at].action))
       is some(spread) {
     prove is_met(actions, steps, dependent.name, Cause { needs: spread, origin: :step(earlier) })

@@ -14,7 +14,10 @@ pub type Peaks { downstream: Map<Text, Map<Text, Peak>>, drained: Set<Text> }
 pub fn Peaks.new(actions: Actions, components: Components) -> Peaks {
   claim result.is_complete(actions, components)
   claim result.are_real(actions, components)
-  claim actions.can_list_spreads()
+
+  // This has nothing to do with peaks. Scheduling needs it, and it's claimed here because this is
+  // where a planner calls `spreading_pairs`.
+  claim actions.can_list_strongest_spreads()
 
   // Dependents come first, so a component's own peaks are final by the time that it's reached.
   spreading = actions.spreading_pairs()
@@ -53,7 +56,7 @@ fn Peaks.pass_up(
   spread: Str,
 ) {
   proved require not dependent.depends_on.has(dependent.name)
-  proved require components.ordered.has(dependent), actions.passes_on(action, spread)
+  proved require components.ordered.has(dependent), actions.spreads(action, spread)
   proved require @are_real(actions, components)
   claim @are_real(actions, components)
   claim @is_passed_up(actions, dependent, action, spread)
@@ -108,7 +111,7 @@ pub spec fn Peaks.is_complete(self, actions: Actions, components: Components) ->
   @has_own_disruption(actions) and every component in components.ordered {
     every action: Text {
       if actions.has(action) {
-        every spread in actions.spreads(action) {
+        every spread in actions.strongest_spreads(action) {
           @is_passed_up(actions, component, action, spread)
         }
       }
@@ -181,7 +184,7 @@ pub spec fn leads_to(
       and peak.disruption == actions.disruption(action))
     or any dependent in components.ordered {
       dependent.depends_on.has(component) and any spread: Text {
-        actions.passes_on(action, spread)
+        actions.spreads(action, spread)
           and leads_to(actions, components, dependent.name, spread, peak)
       }
     }

@@ -20,7 +20,9 @@ pub fn schedule(
   components: Components,
   needed: Map<Text, List<Cause>>,
 ) -> List<Step> {
-  proved require actions.can_list_spreads()
+  // `Peaks.new` has listed them for every action, so listing them again can't panic.
+  proved require actions.can_list_strongest_spreads()
+
   claim has_no_covered_step(actions, result)
   claim every component in components.ordered {
     every cause in causes_at(needed, component.name) {
@@ -54,7 +56,7 @@ pub fn schedule(
     invariant is_in_order(actions, components, steps)
     invariant every done in components.ordered[..at] { is_kept_up(actions, steps, done) }
     invariant every index, step in steps {
-      every needs in actions.spreads(step.action) {
+      every needs in actions.strongest_spreads(step.action) {
         causes_at(passed_on, step.component).has(Cause { needs, origin: :step(index) })
       }
     }
@@ -64,7 +66,7 @@ pub fn schedule(
         cause.origin is :step(index)
           and index < steps.size
           and steps[index].component == name
-          and actions.spreads(steps[index].action).has(cause.needs)
+          and actions.strongest_spreads(steps[index].action).has(cause.needs)
       }
     }
 
@@ -200,14 +202,16 @@ fn SpreadCache.causes_for(
   claim every cause in result {
     cause.origin is :step(index)
       and sources.has(index)
-      and actions.hands_over(earlier[index].action, action, cause.needs)
+      and actions.is_strongest_spread_to(earlier[index].action, action, cause.needs)
   }
 
   var causes = List<Cause>()
   for index in sources {
     source = earlier[index].action
-    edit spread =
-      @answers.get_or_insert_by((source, action), () => actions.spreads_to(source, action))
+    edit spread = @answers.get_or_insert_by(
+      (source, action),
+      () => actions.strongest_spreads_to(source, action),
+    )
     for needs in spread { causes.push(Cause { needs, origin: :step(index) }) }
   }
 
@@ -218,7 +222,7 @@ fn SpreadCache.causes_for(
 fn spread_by(actions: Actions, steps: [Step], start: Size) -> List<Cause> {
   proved require start + steps.size <= Size.largest()
   claim every at, step in steps {
-    every needs in actions.spreads(step.action) {
+    every needs in actions.strongest_spreads(step.action) {
       result.has(Cause { needs, origin: :step(start + at) })
     }
   }
@@ -226,12 +230,12 @@ fn spread_by(actions: Actions, steps: [Step], start: Size) -> List<Cause> {
   claim every cause in result {
     cause.origin is :step(index)
       and start <= index < start + steps.size
-      and actions.spreads(steps[index - start].action).has(cause.needs)
+      and actions.strongest_spreads(steps[index - start].action).has(cause.needs)
   }
 
   var causes = List<Cause>()
   for at, step in steps {
-    for needs in actions.spreads(step.action) {
+    for needs in actions.strongest_spreads(step.action) {
       causes.push(Cause { needs, origin: :step(start + at) })
     }
   }

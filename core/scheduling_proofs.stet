@@ -3,7 +3,7 @@
 part of scheduling
 
 spec fn SpreadCache.is_right(self, actions: Actions) -> Bool {
-  every pair, needs in @answers { actions.are_spread_to(pair.0, pair.1, needs) }
+  every pair, needs in @answers { actions.are_strongest_spreads_to(pair.0, pair.1, needs) }
 }
 
 spec fn comes_from(causes: [Cause], index: Int) -> Bool {
@@ -15,9 +15,9 @@ spec fn is_inherited(actions: Actions, causes: [Cause], earlier: [Step]) -> Bool
   every cause in causes {
     cause.origin is :step(index)
       and index < earlier.size
-      and actions.spreads(earlier[index].action) returns _
-      and actions.spreads(earlier[index].action).has(cause.needs)
-      and every needs in actions.spreads(earlier[index].action) {
+      and actions.strongest_spreads(earlier[index].action) returns _
+      and actions.strongest_spreads(earlier[index].action).has(cause.needs)
+      and every needs in actions.strongest_spreads(earlier[index].action) {
         causes.has(Cause { needs, origin: cause.origin })
       }
   }
@@ -46,7 +46,7 @@ spec fn lists_its_causes(
           or (cause.origin is :step(index)
             and index < earlier.size
             and comes_from(inherited, index)
-            and actions.hands_over(earlier[index].action, step.action, cause.needs)))
+            and actions.is_strongest_spread_to(earlier[index].action, step.action, cause.needs)))
     }
 }
 
@@ -109,7 +109,7 @@ proof fn becomes_kept_up(
   require every step in added { not next.depends_on.has(step.component) }
   require every index, step in steps {
     if next.depends_on.has(step.component) {
-      every needs in actions.spreads(step.action) {
+      every needs in actions.strongest_spreads(step.action) {
         causes.has(Cause { needs, origin: :step(index) })
       }
     }
