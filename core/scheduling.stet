@@ -10,6 +10,9 @@ import ./guarantees {
 }
 import ./plans { Cause, Step }
 
+// A step that spreads something to its component's dependents. `index` is its place in the plan.
+data Source { index: Size, action: Text, strongest_spreads: List<Text> }
+
 // The answers of `Actions.spreads_to` so far. A plan asks about the same few pairs of actions at
 // every dependency.
 type SpreadCache { answers: Map<(Text, Text), List<Text>> = Map() }
@@ -42,9 +45,9 @@ pub fn schedule(
     }
   }
 
-  // Dependencies come first, so one pass is enough. `passed_on` has the strongest causes that each
-  // finished component gives to its dependents.
-  var steps = List<Step>(), passed_on = Map<Text, List<Cause>>(), cache = SpreadCache {}
+  // Dependencies come first, so one pass is enough. `spreading` has the sources on each finished
+  // component.
+  var steps = List<Step>(), spreading = Map<Text, List<Source>>(), cache = SpreadCache {}
   for at, component in components.ordered {
     invariant every step in steps { components.is_among_first(step.component, at) }
     invariant every done in components.ordered[..at] {
@@ -55,27 +58,12 @@ pub fn schedule(
     invariant has_every_spread_cause(actions, components, steps)
     invariant is_in_order(actions, components, steps)
     invariant every done in components.ordered[..at] { is_kept_up(actions, steps, done) }
-    invariant every index, step in steps {
-      every needs in actions.strongest_spreads(step.action) {
-        causes_at(passed_on, step.component).has(Cause { needs, origin: :step(index) })
-      }
-    }
-
-    invariant every name: Text {
-      every cause in causes_at(passed_on, name) {
-        cause.origin is :step(index)
-          and index < steps.size
-          and steps[index].component == name
-          and actions.strongest_spreads(steps[index].action).has(cause.needs)
-      }
-    }
+    invariant has_every_source(actions, spreading, steps)
+    invariant has_only_real_sources(actions, spreading, steps)
 
     own = causes_at(needed, component.name)
-    inherited = inherited_by(component, passed_on)
-    added = steps_for(actions, component.name, own, inherited, steps, edit cache)
-    if not added.is_empty() {
-      passed_on[component.name] = spread_by(actions, added, steps.size)
-    }
+    sources = sources_for(component, spreading)
+    added = steps_for(actions, component.name, own, sources, edit cache)
 
     // These three keep the proof quick.
     prove every done in components.ordered[..at] { is_kept_up(actions, steps + added, done) } by {
@@ -83,72 +71,79 @@ pub fn schedule(
     }
 
     prove is_kept_up(actions, steps + added, component) by {
-      becomes_kept_up(actions, steps, added, component, inherited)
+      becomes_kept_up(actions, steps, added, component)
     }
 
     prove has_every_spread_cause(actions, components, steps + added) by {
       keeps_every_spread_cause(actions, components, steps, added)
     }
 
+    added_sources = sources_among(actions, added, steps.size)
+    if not added_sources.is_empty() { spreading[component.name] = added_sources }
     steps.append(added)
   }
 
   steps
 }
 
-pub fn causes_at(causes: Map<Text, List<Cause>>, component: Str) -> List<Cause> {
+pub fn causes_at(causes: Map<Text, List<Cause>>, component: Str) -> [Cause] {
   causes.get(component) else []
 }
 
-fn inherited_by(component: Component, passed_on: Map<Text, List<Cause>>) -> List<Cause> {
-  claim every dependency in component.depends_on {
-    every cause in causes_at(passed_on, dependency) { result.has(cause) }
-  }
-
-  claim every cause in result {
-    any dependency in component.depends_on { causes_at(passed_on, dependency).has(cause) }
-  }
-
-  component.depends_on.flat_map(dependency => causes_at(passed_on, dependency))
+fn sources_at(spreading: Map<Text, List<Source>>, component: Str) -> [Source] {
+  spreading.get(component) else []
 }
 
-// The fewest steps on one component that take care of its own changes' causes, and of those that it
-// inherits from the `earlier` steps.
+// The sources on the component's direct dependencies.
+fn sources_for(component: Component, spreading: Map<Text, List<Source>>) -> List<read Source> {
+  claim every dependency in component.depends_on {
+    every source in sources_at(spreading, dependency) { result.has(source) }
+  }
+
+  claim every source in result {
+    any dependency in component.depends_on { sources_at(spreading, dependency).has(source) }
+  }
+
+  var sources = List<read Source>()
+  for dependency in component.depends_on {
+    for source in sources_at(spreading, dependency) { sources.push(source) }
+  }
+
+  sources
+}
+
+// The fewest steps on one component that take care of its own changes' causes, and of all that the
+// sources spread.
 fn steps_for(
   actions: Actions,
   component: Str,
   own: [Cause],
-  inherited: [Cause],
-  earlier: [Step],
+  sources: [read Source],
   edit cache: SpreadCache,
 ) -> List<Step> {
-  proved require cache.is_right(actions)
-  proved require is_inherited(actions, inherited, earlier)
+  proved require cache.is_right(actions), every source in sources { source.is_right(actions) }
 
   claim cache.is_right(actions)
   claim every step in result { step.component == component and is_called_for(actions, step) }
-  claim every step in result { lists_its_causes(actions, step, own, inherited, earlier) }
+  claim every step in result {
+    are_causes_for(actions, step.action, own, sources, step.causes)
+  }
+
   claim has_no_covered_step(actions, result)
   claim every cause in own { is_met(actions, result, component, cause) }
-  claim every cause in inherited { is_met(actions, result, component, cause) }
+  claim every source in sources {
+    every needs in source.strongest_spreads {
+      is_met(actions, result, component, Cause { needs, origin: :step(source.index) })
+    }
+  }
+
   claim every j in 0..result.size {
     every i in 0..j {
       actions.position(result[i].action) <= actions.position(result[j].action)
     }
   }
 
-  var needs = own.map(cause => cause.needs)
-  for cause in inherited { needs.push(cause.needs) }
-  chosen = actions.strongest(needs)
-
-  // A lone step covers all that it inherits, so it has no weaker causes to look up.
-  if chosen is [action] {
-    return [
-      Step { component, action, disruption: actions.disruption(action), causes: own + inherited },
-    ]
-  }
-
-  sources = sources_of(inherited)
+  chosen = actions.strongest(needs_of(own, sources))
   var steps = List<Step>()
   for at, action in chosen {
     invariant cache.is_right(actions) and steps.size == at
@@ -157,88 +152,89 @@ fn steps_for(
         and step.action == chosen[done]
         and actions.has(step.action)
         and step.disruption == actions.disruption(step.action)
-        and lists_its_causes(actions, step, own, inherited, earlier)
+        and are_causes_for(actions, step.action, own, sources, step.causes)
     }
 
-    var causes = own.filter(cause => actions.covers(action, cause.needs))
-    causes.append(cache.causes_for(actions, action, sources, earlier))
+    causes = causes_for(actions, action, own, sources, edit cache)
     steps.push(Step { component, action, disruption: actions.disruption(action), causes })
   }
 
   prove every step in steps {
-    every cause in inherited {
-      if actions.covers(step.action, cause.needs) { step.causes.has(cause) }
+    every source in sources {
+      every needs in source.strongest_spreads {
+        if actions.covers(step.action, needs) {
+          step.causes.has(Cause { needs, origin: :step(source.index) })
+        }
+      }
     }
   } by {
-    strongest_is_listed(actions, step, own, inherited, earlier, cause)
+    strongest_is_listed(actions, step, source, needs)
   }
 
   steps
 }
 
-// The indexes of the steps that these causes spread from. Each step's causes are side by side.
-fn sources_of(causes: [Cause]) -> List<Size> {
-  claim every index: Size { result.has(index) == comes_from(causes, index) }
+fn needs_of(own: [Cause], sources: [read Source]) -> List<Text> {
+  claim every cause in own { result.has(cause.needs) }
+  claim every source in sources {
+    every need in source.strongest_spreads { result.has(need) }
+  }
 
-  var sources = causes.filter_map(cause => if cause.origin is :step(index) { index } else { none })
-  sources.dedup()
-  sources
+  claim every need in result {
+    own.any(cause => cause.needs == need)
+      or sources.any(source => source.strongest_spreads.has(need))
+  }
+
+  var needs = own.map(cause => cause.needs)
+  for source in sources { needs.extend(source.strongest_spreads) }
+  needs
 }
 
-// The causes that the `earlier` steps at these indexes give to a step that does `action`.
-fn SpreadCache.causes_for(
-  edit self,
+// A step lists those of its component's own causes that it covers, and then the strongest that it
+// covers of what each source spreads.
+fn causes_for(
   actions: Actions,
   action: Str,
-  sources: [Size],
-  earlier: [Step],
+  own: [Cause],
+  sources: [read Source],
+  edit cache: SpreadCache,
 ) -> List<Cause> {
-  proved require @is_right(actions), every index in sources { index < earlier.size }
-  claim @is_right(actions)
-  claim every index in sources {
-    lists_what_spreads(actions, result, action, index, earlier[index].action)
-  }
+  proved require cache.is_right(actions)
+  claim cache.is_right(actions)
+  claim are_causes_for(actions, action, own, sources, result)
 
-  claim every cause in result {
-    cause.origin is :step(index)
-      and sources.has(index)
-      and actions.is_strongest_spread_to(earlier[index].action, action, cause.needs)
-  }
-
-  var causes = List<Cause>()
-  for index in sources {
-    source = earlier[index].action
-    edit spread = @answers.get_or_insert_by(
-      (source, action),
-      () => actions.strongest_spreads_to(source, action),
+  var causes = own.filter(cause => actions.covers(action, cause.needs))
+  for source in sources {
+    edit spread = cache.answers.get_or_insert_by(
+      (source.action, action),
+      () => actions.strongest_spreads_to(source.action, action),
     )
-    for needs in spread { causes.push(Cause { needs, origin: :step(index) }) }
+    for needs in spread { causes.push(Cause { needs, origin: :step(source.index) }) }
   }
 
   causes
 }
 
-// What these steps make each dependent need, if the first of them is at index `start` in the plan.
-fn spread_by(actions: Actions, steps: [Step], start: Size) -> List<Cause> {
+// The first of these steps is at index `start` in the plan.
+fn sources_among(actions: Actions, steps: [Step], start: Size) -> List<Source> {
   proved require start + steps.size <= Size.largest()
   claim every at, step in steps {
-    every needs in actions.strongest_spreads(step.action) {
-      result.has(Cause { needs, origin: :step(start + at) })
-    }
+    actions.strongest_spreads(step.action).is_empty()
+      or any source in result { source.index == start + at }
   }
 
-  claim every cause in result {
-    cause.origin is :step(index)
-      and start <= index < start + steps.size
-      and actions.strongest_spreads(steps[index - start].action).has(cause.needs)
+  claim every source in result {
+    start <= source.index < start + steps.size
+      and source.action == steps[source.index - start].action
+      and source.is_right(actions)
   }
 
-  var causes = List<Cause>()
+  var sources = List<Source>()
   for at, step in steps {
-    for needs in actions.strongest_spreads(step.action) {
-      causes.push(Cause { needs, origin: :step(start + at) })
-    }
+    strongest_spreads = actions.strongest_spreads(step.action)
+    if strongest_spreads.is_empty() { continue }
+    sources.push(Source { index: start + at, action: step.action, strongest_spreads })
   }
 
-  causes
+  sources
 }

@@ -6,64 +6,69 @@ spec fn SpreadCache.is_right(self, actions: Actions) -> Bool {
   every pair, needs in @answers { actions.are_strongest_spreads_to(pair.0, pair.1, needs) }
 }
 
-spec fn comes_from(causes: [Cause], index: Int) -> Bool {
-  any cause in causes { cause.origin is :step(from) and from == index }
+spec fn Source.is_right(self, actions: Actions) -> Bool {
+  actions.strongest_spreads(@action) returns _
+    and @strongest_spreads == actions.strongest_spreads(@action)
 }
 
-// The causes are just the strongest of what some of the `earlier` steps spread.
-spec fn is_inherited(actions: Actions, causes: [Cause], earlier: [Step]) -> Bool {
-  every cause in causes {
-    cause.origin is :step(index)
-      and index < earlier.size
-      and actions.strongest_spreads(earlier[index].action) returns _
-      and actions.strongest_spreads(earlier[index].action).has(cause.needs)
-      and every needs in actions.strongest_spreads(earlier[index].action) {
-        causes.has(Cause { needs, origin: cause.origin })
-      }
+// Each step that spreads anything is among the sources on its component.
+spec fn has_every_source(
+  actions: Actions,
+  spreading: Map<Text, List<Source>>,
+  steps: [Step],
+) -> Bool {
+  every index, step in steps {
+    actions.strongest_spreads(step.action).is_empty()
+      or any source in sources_at(spreading, step.component) { source.index == index }
   }
 }
 
-// The step lists what it covers of `own`, and of all that the steps it inherits from spread. It
-// lists nothing else.
-spec fn lists_its_causes(
+spec fn has_only_real_sources(
   actions: Actions,
-  step: Step,
+  spreading: Map<Text, List<Source>>,
+  steps: [Step],
+) -> Bool {
+  every name: Text {
+    every source in sources_at(spreading, name) {
+      source.index < steps.size
+        and steps[source.index].component == name
+        and steps[source.index].action == source.action
+        and source.is_right(actions)
+    }
+  }
+}
+
+// The causes have what the action covers of `own`, and of all that the sources spread. They have
+// nothing else.
+spec fn are_causes_for(
+  actions: Actions,
+  action: Str,
   own: [Cause],
-  inherited: [Cause],
-  earlier: [Step],
+  sources: [read Source],
+  causes: [Cause],
 ) -> Bool {
   (every cause in own {
-    if actions.covers(step.action, cause.needs) { step.causes.has(cause) }
+    if actions.covers(action, cause.needs) { causes.has(cause) }
   })
-    and (every index, source in earlier {
-      if comes_from(inherited, index) {
-        lists_what_spreads(actions, step.causes, step.action, index, source.action)
-      }
+    and (every source in sources {
+      lists_what_spreads(actions, causes, action, source.index, source.action)
     })
-    and every cause in step.causes {
-      actions.covers(step.action, cause.needs)
-        and (own.has(cause)
-          or (cause.origin is :step(index)
-            and index < earlier.size
-            and comes_from(inherited, index)
-            and actions.is_strongest_spread_to(earlier[index].action, step.action, cause.needs)))
+    and every cause in causes {
+      actions.covers(action, cause.needs)
+        and (own.has(cause) or any source in sources {
+          cause.origin == :step(source.index)
+            and actions.is_strongest_spread_to(source.action, action, cause.needs)
+        })
     }
 }
 
 // Nothing else that its source spreads covers one of the strongest, so only it can stand for
 // itself.
-proof fn strongest_is_listed(
-  actions: Actions,
-  step: Step,
-  own: [Cause],
-  inherited: [Cause],
-  earlier: [Step],
-  cause: Cause,
-) {
-  require is_inherited(actions, inherited, earlier),
-    lists_its_causes(actions, step, own, inherited, earlier)
-  require inherited.has(cause), actions.covers(step.action, cause.needs)
-  claim step.causes.has(cause)
+proof fn strongest_is_listed(actions: Actions, step: Step, source: Source, needs: Str) {
+  require source.is_right(actions), source.strongest_spreads.has(needs)
+  require lists_what_spreads(actions, step.causes, step.action, source.index, source.action)
+  require actions.covers(step.action, needs)
+  claim step.causes.has(Cause { needs, origin: :step(source.index) })
 }
 
 proof fn keeps_every_spread_cause(
@@ -97,24 +102,17 @@ proof fn stays_kept_up(actions: Actions, steps: [Step], added: [Step], done: Com
   claim is_kept_up(actions, steps + added, done)
 }
 
-proof fn becomes_kept_up(
-  actions: Actions,
-  steps: [Step],
-  added: [Step],
-  next: Component,
-  causes: [Cause],
-) {
+proof fn becomes_kept_up(actions: Actions, steps: [Step], added: [Step], next: Component) {
   require steps.size + added.size <= Size.largest()
   require every step in steps { step.component != next.name }
   require every step in added { not next.depends_on.has(step.component) }
   require every index, step in steps {
     if next.depends_on.has(step.component) {
       every needs in actions.strongest_spreads(step.action) {
-        causes.has(Cause { needs, origin: :step(index) })
+        is_met(actions, added, next.name, Cause { needs, origin: :step(index) })
       }
     }
   }
 
-  require every cause in causes { is_met(actions, added, next.name, cause) }
   claim is_kept_up(actions, steps + added, next)
 }
