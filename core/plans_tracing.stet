@@ -1,0 +1,105 @@
+// Finds the changes behind a plan's steps. `changes_behind` walks back from one step, and
+// `changes_behind_each_step` walks forward through them all. Each is followed by its own helpers.
+
+part of plans
+
+// The indexes in `changes` of all that lead to the step at this index, in increasing order. Each of
+// them needs something that the step does, either directly or by what its own action spreads.
+// It visits every step behind this one, so to ask about them all, use `changes_behind_each_step`.
+pub fn Plan.changes_behind(self, step_index: Size) -> List<Int> {
+  require step_index < @steps.size
+
+  // An earlier step also takes care of milder changes that spread nothing here. So `leading` has,
+  // for each step, the actions on its component that do lead here. Later steps go first.
+  var leading = Map.of_pairs([(Int(step_index), @actions_done_by(@steps[step_index].action))])
+  var indexes = Set<Int>()
+  for at in reverse @steps_behind(step_index) {
+    wanted = leading.swap_remove(at) else panic("a later step has this one as a cause")
+    spreading = @actions_that_spread(wanted)
+    for cause in @steps[at].causes {
+      match cause.origin {
+        :change(index, _) => if wanted.has(cause.needs) { indexes.add(index) }
+        :step(earlier) => leading.get_or_insert(earlier, Set()).extend(spreading)
+      }
+    }
+  }
+
+  indexes.keys().sorted()
+}
+
+// This step and all that spread to it, however indirectly, in the plan's order.
+fn Plan.steps_behind(self, step_index: Int) -> List<Int> {
+  graph.reachable([step_index], from => @steps[from].earlier_steps()).keys().sorted()
+}
+
+fn Plan.actions_that_spread(self, wanted: Set<Text>) -> List<Text> {
+  @policy_actions.filter_map(action => {
+    if action.spreads.any(spread => wanted.has(spread)) { action.name } else { none }
+  })
+}
+
+// What `changes_behind` returns for each step, in the plan's order, worked out in one pass.
+pub fn Plan.changes_behind_each_step(self) -> List<List<Int>> {
+  // Changes that need the same action of the same step spread alike, so they're followed as one
+  // bundle. `reached` has the indexes of the bundles behind each step, by what they need there.
+  var bundles = List<List<Int>>(), reached = List<List<(Text, List<Int>)>>()
+  var spreads = Map<(Text, Text), List<Text>>()
+  for step in @steps {
+    var arriving = Map<Text, Set<Int>>()
+    for needs, bundle in step.changes_by_need() {
+      arriving.get_or_insert(needs, Set()).add(bundles.size)
+      bundles.push(bundle)
+    }
+
+    for earlier in Set.of(step.earlier_steps()) {
+      for (source, indexes) in reached[earlier] {
+        edit spread =
+          spreads.get_or_insert_by((source, step.action), () => @spreads_to(source, step.action))
+        for needs in spread { arriving.get_or_insert(needs, Set()).extend(indexes) }
+      }
+    }
+
+    reached.push(arriving.map((needs, indexes) => (needs, indexes.keys())))
+  }
+
+  reached.map(by_need => {
+    var behind = by_need.flat_map(((_, indexes)) => indexes.flat_map(at => bundles[at]))
+    behind.sort()
+    behind.dedup()
+    behind
+  })
+}
+
+fn Step.changes_by_need(self) -> Map<Text, List<Int>> {
+  var indexes = Map<Text, List<Int>>()
+  for cause in @causes {
+    if cause.origin is :change(index, _) { indexes.get_or_insert(cause.needs, []).push(index) }
+  }
+
+  indexes
+}
+
+// The strongest that `receiver` covers of all that `source` spreads. The weaker ones needn't be
+// followed, since they spread nothing that these don't.
+fn Plan.spreads_to(self, source: Str, receiver: Str) -> List<Text> {
+  var spread = Set.of(@action_named(source).spreads).intersection(@actions_done_by(receiver))
+  for action in reverse @policy_actions {
+    if spread.has(action.name) { spread = spread.difference(Set.of(action.covers)) }
+  }
+
+  spread.keys()
+}
+
+// Both walks use the rest.
+
+fn Step.earlier_steps(self) -> List<Int> {
+  @causes.filter_map(cause => if cause.origin is :step(index) { Int(index) } else { none })
+}
+
+fn Plan.action_named(self, name: Str) -> read Action {
+  @policy_actions.first_where(action => action.name == name) else panic("it was declared")
+}
+
+fn Plan.actions_done_by(self, name: Str) -> Set<Text> {
+  Set.of(@action_named(name).covers + [Text(name)])
+}
