@@ -172,7 +172,7 @@ fn Planner.plan_checked(self, take batch: List<Change>) -> Plan {
   claim identical(result.changes, old batch) and @is_sound(result)
 
   steps = schedule(@actions, @components, @causes_by_component(batch))
-  Plan { changes: batch, steps, policy_actions: @actions.in_full() }
+  Plan { changes: batch, steps, policy_actions: @actions.expanded() }
 }
 
 fn Planner.divide_checked(self, batch: [Change], limit: Int) -> Parts {

@@ -2,6 +2,7 @@
 
 import graph
 import ./errors { SetupError }
+import ./expanded_actions { ExpandedAction }
 
 // Something that can be done to a component, such as a refresh or a restart.
 pub data Action {
@@ -165,9 +166,9 @@ pub fn Actions.strongest_spreads_to(self, source: Str, receiver: Str) -> List<Te
   @strongest(spread.filter_map(need => if @covers(receiver, need) { need } else { none }))
 }
 
-// Each action, with all that it covers and spreads, directly or through those that it covers.
-pub fn Actions.in_full(self) -> List<Action> {
-  @entries.map((name, entry) => Action {
+// This table as a plain list, for a plan to carry.
+pub fn Actions.expanded(self) -> List<ExpandedAction> {
+  @entries.map((name, entry) => ExpandedAction {
     name,
     disruption: entry.disruption,
     covers: entry.covered.keys(),

@@ -4,17 +4,20 @@ part plans_printing, plans_tracing
 
 import graph
 import printf { replace_control_chars }
-import ./actions { Action }
 import ./changes { Change }
+import ./expanded_actions {
+  ExpandedAction, actions_done_by, actions_that_spread, strongest_spreads_to,
+}
 import ./peaks { Peak }
 import ./rules { Reason }
+import ./spread_cache { SpreadCache }
 
 pub data Plan {
   changes: List<Change>,
   // In the order in which to take them.
   steps: List<Step>,
   // For tracing changes. Each lists all that it covers and spreads, even indirectly.
-  policy_actions: List<Action>,
+  policy_actions: List<ExpandedAction>,
 }
 
 // One action on one component.

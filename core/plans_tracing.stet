@@ -11,11 +11,12 @@ pub fn Plan.changes_behind(self, step_index: Size) -> List<Int> {
 
   // An earlier step also takes care of milder changes that spread nothing here. So `leading` has,
   // for each step, the actions on its component that do lead here. Later steps go first.
-  var leading = Map.of_pairs([(Int(step_index), @actions_done_by(@steps[step_index].action))])
+  var leading =
+    Map.of_pairs([(Int(step_index), actions_done_by(@policy_actions, @steps[step_index].action))])
   var indexes = Set<Int>()
   for at in reverse @steps_behind(step_index) {
     wanted = leading.swap_remove(at) else panic("a later step has this one as a cause")
-    spreading = @actions_that_spread(wanted)
+    spreading = actions_that_spread(@policy_actions, wanted)
     for cause in @steps[at].causes {
       match cause.origin {
         :change(index, _) => if wanted.has(cause.needs) { indexes.add(index) }
@@ -32,18 +33,12 @@ fn Plan.steps_behind(self, step_index: Int) -> List<Int> {
   graph.reachable([step_index], from => @steps[from].earlier_steps()).keys().sorted()
 }
 
-fn Plan.actions_that_spread(self, wanted: Set<Text>) -> List<Text> {
-  @policy_actions.filter_map(action => {
-    if action.spreads.any(spread => wanted.has(spread)) { action.name } else { none }
-  })
-}
-
 // What `changes_behind` returns for each step, in the plan's order, worked out in one pass.
 pub fn Plan.changes_behind_each_step(self) -> List<List<Int>> {
   // Changes that need the same action of the same step spread alike, so they're followed as one
   // bundle. `reached` has the indexes of the bundles behind each step, by what they need there.
   var bundles = List<List<Int>>(), reached = List<List<(Text, List<Int>)>>()
-  var spreads = Map<(Text, Text), List<Text>>()
+  var cache = SpreadCache.new()
   for step in @steps {
     var arriving = Map<Text, Set<Int>>()
     for needs, bundle in step.changes_by_need() {
@@ -51,10 +46,14 @@ pub fn Plan.changes_behind_each_step(self) -> List<List<Int>> {
       bundles.push(bundle)
     }
 
+    // Only the strongest needs are followed, since weaker ones spread nothing that those don't.
     for earlier in Set.of(step.earlier_steps()) {
       for (source, indexes) in reached[earlier] {
-        edit spread =
-          spreads.get_or_insert_by((source, step.action), () => @spreads_to(source, step.action))
+        edit spread = cache.get(
+          source,
+          step.action,
+          () => strongest_spreads_to(@policy_actions, source, step.action),
+        )
         for needs in spread { arriving.get_or_insert(needs, Set()).extend(indexes) }
       }
     }
@@ -79,27 +78,7 @@ fn Step.changes_by_need(self) -> Map<Text, List<Int>> {
   indexes
 }
 
-// The strongest that `receiver` covers of all that `source` spreads. The weaker ones needn't be
-// followed, since they spread nothing that these don't.
-fn Plan.spreads_to(self, source: Str, receiver: Str) -> List<Text> {
-  var spread = Set.of(@action_named(source).spreads).intersection(@actions_done_by(receiver))
-  for action in reverse @policy_actions {
-    if spread.has(action.name) { spread = spread.difference(Set.of(action.covers)) }
-  }
-
-  spread.keys()
-}
-
-// Both walks use the rest.
-
+// The steps that spread to this one. Both walks follow these.
 fn Step.earlier_steps(self) -> List<Int> {
   @causes.filter_map(cause => if cause.origin is :step(index) { Int(index) } else { none })
-}
-
-fn Plan.action_named(self, name: Str) -> read Action {
-  @policy_actions.first_where(action => action.name == name) else panic("it was declared")
-}
-
-fn Plan.actions_done_by(self, name: Str) -> Set<Text> {
-  Set.of(@action_named(name).covers + [Text(name)])
 }

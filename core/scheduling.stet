@@ -9,13 +9,10 @@ import ./guarantees {
   is_kept_up, is_met, is_spread_by, lists_what_spreads,
 }
 import ./plans { Cause, Step }
+import ./spread_cache { SpreadCache }
 
 // A step that spreads something to its component's dependents. `index` is its place in the plan.
 data Source { index: Size, action: Text, strongest_spreads: List<Text> }
-
-// The answers of `Actions.spreads_to` so far. A plan asks about the same few pairs of actions at
-// every dependency.
-type SpreadCache { answers: Map<(Text, Text), List<Text>> = Map() }
 
 // `needed` has the causes that each component's own changes give it.
 pub fn schedule(
@@ -47,7 +44,7 @@ pub fn schedule(
 
   // Dependencies come first, so one pass is enough. `spreading` has the sources on each finished
   // component.
-  var steps = List<Step>(), spreading = Map<Text, List<Source>>(), cache = SpreadCache {}
+  var steps = List<Step>(), spreading = Map<Text, List<Source>>(), cache = SpreadCache.new()
   for at, component in components.ordered {
     invariant every step in steps { components.is_among_first(step.component, at) }
     invariant every done in components.ordered[..at] {
@@ -205,10 +202,8 @@ fn causes_for(
 
   var causes = own.filter(cause => actions.covers(action, cause.needs))
   for source in sources {
-    edit spread = cache.answers.get_or_insert_by(
-      (source.action, action),
-      () => actions.strongest_spreads_to(source.action, action),
-    )
+    edit spread =
+      cache.get(source.action, action, () => actions.strongest_spreads_to(source.action, action))
     for needs in spread { causes.push(Cause { needs, origin: :step(source.index) }) }
   }
 

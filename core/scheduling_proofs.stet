@@ -2,10 +2,6 @@
 
 part of scheduling
 
-spec fn SpreadCache.is_right(self, actions: Actions) -> Bool {
-  every pair, needs in @answers { actions.are_strongest_spreads_to(pair.0, pair.1, needs) }
-}
-
 spec fn Source.is_right(self, actions: Actions) -> Bool {
   actions.strongest_spreads(@action) returns _
     and @strongest_spreads == actions.strongest_spreads(@action)

@@ -1,0 +1,22 @@
+// Scheduling and tracing both ask, at every dependency, what one action spreads to another. The
+// same few pairs of actions come up again and again, so each answer is worked out once.
+
+import ./actions { Actions }
+
+pub type SpreadCache { answers: Map<(Text, Text), List<Text>> }
+
+pub fn SpreadCache.new() -> SpreadCache { SpreadCache { answers: Map() } }
+
+// The strongest that `receiver` covers of all that `source` spreads, as `work_out` first gave them.
+pub fn SpreadCache.get(
+  edit self,
+  source: Str,
+  receiver: Str,
+  work_out: fn() -> List<Text>,
+) -> edit List<Text> {
+  @answers.get_or_insert_by((source, receiver), work_out)
+}
+
+pub spec fn SpreadCache.is_right(self, actions: Actions) -> Bool {
+  every pair, needs in @answers { actions.are_strongest_spreads_to(pair.0, pair.1, needs) }
+}
