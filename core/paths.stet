@@ -9,46 +9,27 @@ import glob
 pub fn split_path(path: Str) -> List<Text> {
   claim result == path_names(path)
 
-  split_names(path, keeps_escapes: false)
-}
-
-// Divides a path or a pattern at each dot that isn't escaped. A pattern's names keep their escapes,
-// and a backslash that stands for itself is doubled, since `glob` would take it for an escape.
-fn split_names(text: Str, keeps_escapes: Bool) -> List<Text> {
-  claim result == if keeps_escapes { pattern_names(text) } else { path_names(text) }
-
-  // So far, the current name is `name` and then `text[from..at]`.
+  // So far, the current name is `name` and then `path[from..at]`.
   var names = List<Text>(), name = "", from = 0, at = 0
-  while at < text.size {
+  while at < path.size {
     // Reading on from here gives the names that are still to come.
-    invariant if keeps_escapes {
-      pattern_names(text) == names + read_pattern(name + text.bytes[from..at], text.bytes[at..])
-    } else {
-      path_names(text) == names + read_path(name + text.bytes[from..at], text.bytes[at..])
-    }
+    invariant path_names(path) == names + read_path(name + path.bytes[from..at], path.bytes[at..])
 
-    if text[at] == '.' {
-      names.push(name + text[from..at])
+    if path[at] == '.' {
+      names.push(name + path[from..at])
       name = ""
       at += 1
       from = at
-    } else if text[at] == '\\' and text.get(at + 1) is some('.' | '\\') {
-      if not keeps_escapes {
-        name.add(text[from..at])
-        from = at + 1
-      }
-
+    } else if path[at] == '\\' and path.get(at + 1) is some('.' | '\\') {
+      name.add(path[from..at])
+      from = at + 1
       at += 2
-    } else if keeps_escapes and text[at] == '\\' and text.get(at + 1) is not some('*' | '?') {
-      name.add(text[from..at] + `\\`)
-      at += 1
-      from = at
     } else {
       at += 1
     }
   }
 
-  names.push(name + text[from..])
+  names.push(name + path[from..])
   names
 }
 
@@ -83,8 +64,40 @@ const wildcard_characters = ascii_set("*?")
 pub fn Pattern.new(pattern: Str) -> Pattern {
   claim result.written == pattern_names(pattern)
 
-  parts = split_names(pattern, keeps_escapes: true).map(name => part_of(name))
+  parts = split_pattern(pattern).map(name => part_of(name))
   Pattern { parts, written: proof_only(pattern_names(pattern)) }
+}
+
+// Divides a pattern at each dot that isn't escaped, and spells each name as `glob` reads it. So the
+// escapes stay, and a backslash that stands for itself becomes an escaped one.
+fn split_pattern(pattern: Str) -> List<Text> {
+  claim result == pattern_names(pattern)
+
+  // So far, the current name is `name` and then `pattern[from..at]`.
+  var names = List<Text>(), name = "", from = 0, at = 0
+  while at < pattern.size {
+    // Reading on from here gives the names that are still to come.
+    invariant pattern_names(pattern)
+      == names + read_pattern(name + pattern.bytes[from..at], pattern.bytes[at..])
+
+    if pattern[at] == '.' {
+      names.push(name + pattern[from..at])
+      name = ""
+      at += 1
+      from = at
+    } else if pattern[at] == '\\' and pattern.get(at + 1) is some('.' | '\\' | '*' | '?') {
+      at += 2
+    } else if pattern[at] == '\\' {
+      name.add(pattern[from..at] + `\\`)
+      at += 1
+      from = at
+    } else {
+      at += 1
+    }
+  }
+
+  names.push(name + pattern[from..])
+  names
 }
 
 fn part_of(name: Str) -> Part {
@@ -92,8 +105,12 @@ fn part_of(name: Str) -> Part {
 
   if name == "**" { return :any_names }
   if name.find_in(wildcard_characters) is not none { return :wildcard(name) }
-  :exact(split_path(name)[0])
+  :exact(unescape(name))
 }
+
+// Takes the escapes out of a pattern's name that has no wildcard. Only its dots and backslashes are
+// escaped, and all of them are, so it's also the path of just that name.
+fn unescape(name: Str) -> Text { split_path(name)[0] }
 
 // Whether the pattern matches the whole of a path, which `split_path` has split.
 pub fn Pattern.matches(self, names: [Text]) -> Bool {
