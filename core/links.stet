@@ -6,7 +6,8 @@ import graph { UnionFind }
 import ./changes { Change }
 import ./components { Components }
 import ./errors { SetupError }
-import ./paths { Pattern, path_matches, path_names, pattern_names, split_path }
+import ./paths { path_matches, path_names, split_path }
+import ./scopes { Scope }
 import ./ties { Spot, Tie, are_across, keeps, share_a_spot, ties_across, ties_within }
 import ./values { are_same }
 
@@ -68,27 +69,20 @@ fn Candidate.new(change: Change, components: Components) -> Candidate {
 }
 
 // A member with its patterns parsed.
-type Selector { member: Member, path: Pattern, except: List<Pattern> }
-  claim @path.written == pattern_names(@member.path)
-  claim @except.size == @member.except.size
-    and every at, pattern in @except { pattern.written == pattern_names(@member.except[at]) }
+type Selector { member: Member, scope: Scope }
+  claim @scope.is_parsed_from(@member.path, @member.except, @member.kind)
 
 fn Selector.new(member: Member) -> Selector {
   claim identical(result.member, member)
 
-  Selector {
-    member,
-    path: Pattern.new(member.path),
-    except: member.except.map(pattern => Pattern.new(pattern)),
-  }
+  Selector { member, scope: Scope.new(member.path, member.except, member.kind) }
 }
 
 fn Selector.selects(self, candidate: Candidate) -> Bool {
   claim result == @member.selects(candidate.change, candidate.kind)
 
   if @member.component is some(wanted) and wanted != candidate.component { return false }
-  if @member.kind is some(wanted) and wanted != candidate.kind { return false }
-  @path.matches(candidate.names) and not @except.any(pattern => pattern.matches(candidate.names))
+  @scope.has(candidate.names, candidate.kind)
 }
 
 // A link with its members parsed.
@@ -98,7 +92,9 @@ type Linker { link: Link, selectors: List<Selector> }
 fn Linker.new(link: Link) -> Linker {
   claim identical(result.link, link)
 
-  Linker { link, selectors: link.members.map(member => Selector.new(member)) }
+  var selectors = List<Selector>()
+  for member in link.members { selectors.push(Selector.new(member)) }
+  Linker { link, selectors }
 }
 
 fn Linker.ties(

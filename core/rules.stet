@@ -4,7 +4,8 @@ import ./actions { Actions }
 import ./changes { Change }
 import ./conditions { Direction, ValueTest, Verdict, both }
 import ./errors { SetupError }
-import ./paths { Pattern, path_matches, path_names, pattern_names, split_path }
+import ./paths { path_matches, path_names, split_path }
+import ./scopes { Scope }
 import ./values { Order, are_same }
 
 // A rule matches a change that meets all of its conditions. Every rule that matches applies.
@@ -38,19 +39,13 @@ pub type Reason =
 pub data Demand { action: Text, reason: Reason }
 
 // A rule with its patterns parsed.
-type Matcher { rule: Rule, path: Pattern, except: List<Pattern> }
-  claim @path.written == pattern_names(@rule.path)
-  claim @except.size == @rule.except.size
-    and every at, pattern in @except { pattern.written == pattern_names(@rule.except[at]) }
+type Matcher { rule: Rule, scope: Scope }
+  claim @scope.is_parsed_from(@rule.path, @rule.except, @rule.kind)
 
 fn Matcher.new(rule: Rule) -> Matcher {
   claim identical(result.rule, rule)
 
-  Matcher {
-    rule,
-    path: Pattern.new(rule.path),
-    except: rule.except.map(pattern => Pattern.new(pattern)),
-  }
+  Matcher { rule, scope: Scope.new(rule.path, rule.except, rule.kind) }
 }
 
 fn Matcher.judge(self, change: Change, names: [Text], kind: Str) -> Verdict {
@@ -58,8 +53,7 @@ fn Matcher.judge(self, change: Change, names: [Text], kind: Str) -> Verdict {
   claim (result is :yes) == rule_matches(@rule, change, kind, false)
   claim (result is not :no) == rule_matches(@rule, change, kind, true)
 
-  if @rule.kind is some(wanted) and wanted != kind { return :no }
-  if not @path.matches(names) or @except.any(pattern => pattern.matches(names)) { return :no }
+  if not @scope.has(names, kind) { return :no }
 
   before = @rule.before.judge(change.before, @rule.order)
   after = @rule.after.judge(change.after, @rule.order)
@@ -90,6 +84,8 @@ pub fn Rules.new(rules: [Rule], default: Str, actions: Actions) -> Rules {
   }
 
   if not actions.has(default) { fail SetupError.unknown_action(default) }
+
+  var matchers = List<Matcher>()
   for rule in rules {
     for name in rule.needs {
       if not actions.has(name) { fail SetupError.unknown_action(name) }
@@ -102,9 +98,11 @@ pub fn Rules.new(rules: [Rule], default: Str, actions: Actions) -> Rules {
     if rule.order.repeated_text() is some(text) {
       fail SetupError.duplicate_in_scale(rule.name, text)
     }
+
+    matchers.push(Matcher.new(rule))
   }
 
-  Rules { matchers: rules.map(rule => Matcher.new(rule)), default }
+  Rules { matchers, default }
 }
 
 // Returns what a change to a component of this kind demands, in the order of the rules.
