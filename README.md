@@ -207,7 +207,7 @@ A path that `path_of` makes from one or more names is read as exactly those name
 
 A pattern with no `*` or `?` matches the field whose path is spelled the same, and no other.
 
-The claims are on `Planner.new`, `plan`, `plan_within` and `path_of` in impact.stet, and declarations.stet puts them together in terms of what you declared. draining_proofs.stet uses them to compare two planners that drain different components. Those about lists and plain patterns are in core/rules.stet and core/paths.stet.
+The claims are on `Planner.new`, `plan`, `plan_within` and `path_of` in impact.stet, and declaration_proofs.stet puts them together in terms of what you declared. draining_proofs.stet uses them to compare two planners that drain different components. Those about lists and plain patterns are in core/rules.stet and core/paths.stet.
 
 ### Where the proofs stop
 - They're about calls that return. It isn't proved that a call never panics or always ends. The proofs also assume that three internal helpers return wherever a claim uses them: `Actions.new`, `Actions.strongest_spreads` and `Actions.disruption`.
