@@ -67,11 +67,9 @@ pub proof fn dependents_are_kept_up(
     }
   } by {
     prove planner.actions.spreads(action.name, need)
-    passed_on_is_done(
-      planner.actions,
-      plan.steps,
-      planner.components.ordered[planner.components.position(component.name)],
-      at,
+    spec step = plan.steps[at]
+    spread_is_done(
+      planner.actions, planner.components, plan.steps, step.component, step.action, component.name,
       need,
     )
   }

@@ -12,7 +12,7 @@ pub proof fn draining_defers_nothing(
   batch: [Change],
   at: Size,
 ) {
-  require before.is_made_from(policy, declared), after.is_made_from(policy, redeclared)
+  require before.is_built_from(policy, declared), after.is_built_from(policy, redeclared)
   require differ_only_in_draining(declared, redeclared)
   require every index, component in declared {
     if component.drained { redeclared[index].drained }
@@ -50,7 +50,7 @@ pub proof fn draining_changes_no_step(
   replanned: Plan,
   at: Size,
 ) {
-  require before.is_made_from(policy, declared), after.is_made_from(policy, redeclared)
+  require before.is_built_from(policy, declared), after.is_built_from(policy, redeclared)
   require differ_only_in_draining(declared, redeclared)
   require before.is_sound(plan),
     after.is_sound(replanned),
@@ -84,11 +84,6 @@ pub proof fn draining_changes_no_step(
   }
 }
 
-// `Planner.new` claims this.
-spec fn Planner.is_made_from(self, policy: Policy, declared: [Component]) -> Bool {
-  @is_built_from(policy, declared) and @has_actions_of(policy)
-}
-
 spec fn differ_only_in_draining(declared: [Component], redeclared: [Component]) -> Bool {
   declared.size == redeclared.size and every at, component in declared {
     identical(redeclared[at], Component { ..component, drained: redeclared[at].drained })
@@ -118,7 +113,7 @@ proof fn planners_are_alike(
   declared: [Component],
   redeclared: [Component],
 ) {
-  require before.is_made_from(policy, declared), after.is_made_from(policy, redeclared)
+  require before.is_built_from(policy, declared), after.is_built_from(policy, redeclared)
   require differ_only_in_draining(declared, redeclared)
   claim before.is_like(after)
 }
@@ -200,36 +195,10 @@ proof fn step_is_covered(one: Planner, other: Planner, plan: Plan, replanned: Pl
         step_is_covered(one, other, plan, replanned, earlier)
         source = plan.steps[earlier]
         spread_is_done(
-          other, replanned, source.component, source.action, step.component, step.action,
+          other.actions, other.components, replanned.steps, source.component, source.action,
+          step.component, step.action,
         )
       }
     }
-  }
-}
-
-proof fn spread_is_done(
-  planner: Planner,
-  plan: Plan,
-  component: Str,
-  action: Str,
-  dependent: Str,
-  need: Str,
-) {
-  require every each in planner.components.ordered { is_kept_up(planner.actions, plan.steps, each) }
-  require does(planner.actions, plan.steps, component, action)
-  require planner.components.depends_on(dependent, component), planner.actions.spreads(action, need)
-  claim does(planner.actions, plan.steps, dependent, need)
-
-  if plan.steps.find_where(
-    step => step.component == component and planner.actions.covers(step.action, action)
-  ) is some(at) {
-    stronger_does_no_less(planner.actions, plan.steps[at].action, action)
-    passed_on_is_done(
-      planner.actions,
-      plan.steps,
-      planner.components.ordered[planner.components.position(dependent)],
-      at,
-      need,
-    )
   }
 }

@@ -18,7 +18,7 @@ import ./core/conditions
 import ./core/errors
 import ./core/guarantees {
   does, has_dependencies_first, has_every_spread_cause, has_no_covered_step, is_called_for,
-  is_in_order, is_kept_up, is_met, is_spread_by, passed_on_is_done, spread_step_is_strongest,
+  is_in_order, is_kept_up, is_met, is_spread_by, spread_is_done, spread_step_is_strongest,
 }
 import ./core/links {
   Links, are_grouped, are_tied, groups_ignore_draining, is_untied, untied_is_alone,
@@ -84,7 +84,6 @@ pub type Planner {
 
 pub fn Planner.new(policy: Policy, declared: [Component]) -> Planner fails SetupError {
   claim if succeeds { result.is_built_from(policy, declared) }
-  claim if succeeds { result.has_actions_of(policy) }
   claim if succeeds {
     every rule in policy.rules { rule.order.lists_nothing_twice() }
   }

@@ -73,20 +73,18 @@ proof fn peak_is_reached(planner: Planner, plan: Plan, component: Str, action: S
   decreases planner.components.ordered.size - planner.components.position(component)
   claim reaches(planner, plan, peak)
 
-  if plan.steps.find_where(
-    step => step.component == component and planner.actions.covers(step.action, action)
-  ) is some(at) {
-    prove every dependent in planner.components.ordered {
-      every spread: Text {
-        if dependent.depends_on.has(component)
-            and planner.actions.spreads(action, spread)
-            and leads_to(planner.actions, planner.components, dependent.name, spread, peak) {
-          reaches(planner, plan, peak)
-        }
+  prove every dependent in planner.components.ordered {
+    every spread: Text {
+      if dependent.depends_on.has(component)
+          and planner.actions.spreads(action, spread)
+          and leads_to(planner.actions, planner.components, dependent.name, spread, peak) {
+        reaches(planner, plan, peak)
       }
-    } by {
-      passed_on_is_done(planner.actions, plan.steps, dependent, at, spread)
-      peak_is_reached(planner, plan, dependent.name, spread, peak)
     }
+  } by {
+    spread_is_done(
+      planner.actions, planner.components, plan.steps, component, action, dependent.name, spread,
+    )
+    peak_is_reached(planner, plan, dependent.name, spread, peak)
   }
 }

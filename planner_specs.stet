@@ -2,17 +2,16 @@
 
 part of impact
 
+// The tables say just what was declared. Naming `Actions.new` also shows that two planners with the
+// same policy have identical tables of actions.
 spec fn Planner.is_built_from(self, policy: Policy, declared: [Component]) -> Bool {
   @actions.is_built_from(policy.actions)
+    and Actions.new(policy.actions) returns known
+    and identical(@actions, known)
     and identical(@rules.declared(), policy.rules)
     and @rules.default == policy.default
     and identical(@links.declared(), policy.links)
     and @components.is_built_from(declared)
-}
-
-// So two planners that have the same policy have identical tables of actions.
-spec fn Planner.has_actions_of(self, policy: Policy) -> Bool {
-  Actions.new(policy.actions) returns known and identical(@actions, known)
 }
 
 // Every change is to a declared component, and no two are to the same field, in any spelling.

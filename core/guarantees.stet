@@ -1,6 +1,6 @@
 // What makes a list of steps right. Only claims use these definitions.
 
-import ./actions { Actions }
+import ./actions { Actions, stronger_does_no_less }
 import ./components { Component, Components }
 import ./plans { Cause, Step }
 
@@ -126,8 +126,8 @@ pub spec fn does(actions: Actions, steps: [Step], component: Str, need: Str) -> 
   }
 }
 
-// A step only spreads the strongest of what it passes on, but the rest is covered by those.
-pub proof fn passed_on_is_done(
+// `is_kept_up` is only about the strongest of what a step spreads, but those cover the rest.
+proof fn step_spread_is_done(
   actions: Actions,
   steps: [Step],
   dependent: Component,
@@ -143,6 +143,36 @@ pub proof fn passed_on_is_done(
   if actions.strongest_spreads(steps[at].action).first_where(each => actions.covers(each, need))
       is some(spread) {
     prove is_met(actions, steps, dependent.name, Cause { needs: spread, origin: :step(at) })
+  }
+}
+
+// If a component does an action, its dependents do all that the action spreads, since the step that
+// covers it spreads no less.
+pub proof fn spread_is_done(
+  actions: Actions,
+  components: Components,
+  steps: [Step],
+  component: Str,
+  action: Str,
+  dependent: Str,
+  need: Str,
+) {
+  require actions.can_list_strongest_spreads()
+  require every each in components.ordered { is_kept_up(actions, steps, each) }
+  require does(actions, steps, component, action)
+  require components.depends_on(dependent, component), actions.spreads(action, need)
+  claim does(actions, steps, dependent, need)
+
+  if steps.find_where(step => step.component == component and actions.covers(step.action, action))
+      is some(at) {
+    stronger_does_no_less(actions, steps[at].action, action)
+    step_spread_is_done(
+      actions,
+      steps,
+      components.ordered[components.position(dependent)],
+      at,
+      need,
+    )
   }
 }
 
