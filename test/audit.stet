@@ -1,11 +1,9 @@
 // Gets the changes behind every step of large plans, as an audit log would.
-import impact { Action, Change, Component, Plan, Planner, Policy }
+import impact { Action, Component, Plan, Planner, Policy }
+import ./timing { change, check, timed }
 
 // Each plan should take a small part of this.
 const time_limit = 10s
-
-data TooSlow { about: Text }
-data WrongAnswer { about: Text }
 
 // Each action spreads itself, and covers the one before. The last is the default.
 fn restarts(count: Int = 1) -> Policy {
@@ -27,39 +25,28 @@ fn tiers(widths: [Int]) -> List<Component> {
   components
 }
 
-fn change(component: Component, path: Str = "port") -> Change {
-  Change { component: component.name, path, before: :int(1), after: :int(2) }
-}
-
 fn audit(about: Str, plan: Plan) -> List<List<Int>> {
-  start = Clock.monotonic()
-  behind = plan.changes_behind_each_step()
-  elapsed = Clock.monotonic() - start
-  Console.print("{about}: {elapsed.ms()} ms")
-  if elapsed > time_limit { fail TooSlow { about } }
-  behind
+  timed(about, () => plan.changes_behind_each_step(), limit: time_limit)
 }
 
 // One change to the first component restarts them all.
 fn check_one_change(about: Str, components: [Component], action_count: Int = 1) {
-  plan = Planner.new(restarts(action_count), components).plan([change(components[0])])
-  behind = audit(about, plan)
-  if behind.size != components.size or behind.any(indexes => indexes != [0]) {
-    fail WrongAnswer { about }
-  }
+  planner = Planner.new(restarts(action_count), components)
+  behind = audit(about, planner.plan([change(components[0].name, "port")]))
+  check(behind.size == components.size and behind.all(indexes => indexes == [0]), about)
 }
 
 // Every component has `count` changes. Behind its step are those, and all of the earlier tiers'.
 fn check_all_changed(about: Str, width: Int, depth: Int, count: Int) {
   components = tiers(List.filled(depth, width))
-  batch = components.flat_map(each => List.filled_by(count, n => change(each, "field{n}")))
+  batch = components.flat_map(each => List.filled_by(count, n => change(each.name, "field{n}")))
   expected = List.filled_by(components.size, at => {
     earlier = List.filled_by((at - at % width) * count, n => Int(n))
     earlier + List.filled_by(count, n => at * count + n)
   })
 
   plan = Planner.new(restarts(), components).plan(batch)
-  if audit(about, plan) != expected { fail WrongAnswer { about } }
+  check(audit(about, plan) == expected, about)
 }
 
 fn main() {
@@ -70,7 +57,7 @@ fn main() {
   check_one_change("a chain under many actions", chain, action_count: 100)
   check_one_change("routes that double at each tier", tiers([1] + List.filled(25_000, 2)))
 
-  check_all_changed("a chain with every link changed", width: 1, depth: 2_000, count: 1)
+  check_all_changed("a chain with every component changed", width: 1, depth: 2_000, count: 1)
   check_all_changed("dense tiers with many changes", width: 200, depth: 3, count: 50)
   check_all_changed("many separate components", width: 50_000, depth: 1, count: 2)
 }

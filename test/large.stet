@@ -1,11 +1,12 @@
-// Plans a large batch on a long chain of components, and prints how long each call takes.
+// Runs five kinds of large input, checks the answers and prints how long each call takes. They are
+// a large batch on a long chain of components, a long path with a long scale, large linked groups,
+// many linked hosts, and the large batch again with components drained.
 import impact { Action, Change, Component, Link, Member, Order, Planner, Policy, Rule, path_of }
+import ./timing { change, check, timed }
 
 const component_count = 50_000
 const rule_count = 500
 const group_size = 100_000
-
-data WrongAnswer { about: Text }
 
 fn policy() -> Policy {
   var rules = List.filled_by(rule_count, n => {
@@ -33,24 +34,30 @@ fn components() -> List<Component> {
 // Two mild changes to each component, and last one that rebuilds them all.
 fn batch() -> List<Change> {
   var changes = List.filled_by(2 * component_count, n => {
-    path = "group{n % rule_count}.color"
-    Change { component: "part{n / 2}", path, before: :int(1), after: :int(2) }
+    change("part{n / 2}", "group{n % rule_count}.color")
   })
 
-  root = "part{component_count - 1}"
-  changes.push(Change { component: root, path: "disk.size", before: :int(2), after: :int(1) })
+  changes.push(change("part{component_count - 1}", "disk.size", before: 2, after: 1))
   changes
 }
 
-fn timed<T, E>(name: Str, work: fn() -> T fails E) -> T fails E {
-  start = Clock.monotonic()
-  answer = work()
-  Console.print("{name}: {(Clock.monotonic() - start).ms()} ms")
-  answer
-}
+fn check_large_batch(changes: [Change]) {
+  declared = components()
+  planner = timed("Planner.new", () => Planner.new(policy(), declared))
 
-fn check(is_right: Bool, about: Str) {
-  if not is_right { fail WrongAnswer { about } }
+  plan = timed("plan", () => planner.plan(changes))
+  check(plan.steps.count(step => step.action == "rebuild") == component_count, "the rebuilds")
+  check(plan.steps.size == component_count, "the number of steps")
+
+  behind = timed("changes_behind", () => plan.changes_behind(component_count - 1))
+  check(behind.size == changes.size, "the changes behind the last step")
+
+  split = timed("plan_within", () => planner.plan_within(changes, 2))
+  check(split.deferred.size == 1, "the deferred changes")
+  check(split.now.steps.count(step => step.action == "refresh") == component_count, "the refreshes")
+
+  single = timed("plan of one change", () => planner.plan(changes[..1]))
+  check(single.steps.size == 1, "the plan of one change")
 }
 
 fn check_long_path_and_scale() {
@@ -62,13 +69,9 @@ fn check_long_path_and_scale() {
 
   host = `a.\`.repeat(2_000_000)
   path = timed("path_of a long name", () => path_of(["hosts", host, "port"]))
-  change = Change { component: "db", path, before: :int(1), after: :int(2) }
-  plan = timed("plan of a long path", () => planner.plan([change]))
+  long = change("db", path)
+  plan = timed("plan of a long path", () => planner.plan([long]))
   check(plan.steps.map(step => step.action) == ["rebuild"], "the plan of a long path")
-}
-
-fn mild(component: Str, path: Str) -> Change {
-  Change { component, path, before: :int(1), after: :int(2) }
 }
 
 // The link has to make one group of the mild changes and a key, which they all then wait for. The
@@ -92,13 +95,13 @@ fn check_large_groups() {
   dependents = Link { ..link, reach: :dependents }
   chain = components()
 
-  on_one = List.filled_by(group_size, n => mild("part0", "field{n}"))
+  on_one = List.filled_by(group_size, n => change("part0", "field{n}"))
   check_group("on one component", link, chain, on_one)
 
-  on_two = List.filled_by(group_size, n => mild("part{n % 2}", "field{n}"))
+  on_two = List.filled_by(group_size, n => change("part{n % 2}", "field{n}"))
   check_group("on a component and its dependent", dependents, chain, on_two)
 
-  on_all = List.filled_by(group_size, n => mild("part{n % component_count}", "field{n}"))
+  on_all = List.filled_by(group_size, n => change("part{n % component_count}", "field{n}"))
   check_group("across the system", system, chain, on_all)
   check_group("along a chain", dependents, chain, on_all)
 }
@@ -116,10 +119,10 @@ fn check_many_hosts() {
 
   var changes = List<Change>()
   for n in 0..component_count - 1 {
-    changes.push(mild("part{component_count - 1}", "inner{n}.port"))
-    changes.push(mild("part{n}", "inner{n}.upstream"))
-    changes.push(mild("part{n}", "outer{n}.port"))
-    changes.push(mild("proxy", "outer{n}.upstream"))
+    changes.push(change("part{component_count - 1}", "inner{n}.port"))
+    changes.push(change("part{n}", "inner{n}.upstream"))
+    changes.push(change("part{n}", "outer{n}.port"))
+    changes.push(change("proxy", "outer{n}.upstream"))
   }
 
   split = timed("plan_within of many hosts", () => planner.plan_within(changes, 1))
@@ -141,24 +144,8 @@ fn check_drained(changes: [Change]) {
 }
 
 fn main() {
-  declared = components()
   changes = batch()
-  planner = timed("Planner.new", () => Planner.new(policy(), declared))
-
-  plan = timed("plan", () => planner.plan(changes))
-  check(plan.steps.count(step => step.action == "rebuild") == component_count, "the rebuilds")
-  check(plan.steps.size == component_count, "the number of steps")
-
-  behind = timed("changes_behind", () => plan.changes_behind(component_count - 1))
-  check(behind.size == changes.size, "the changes behind the last step")
-
-  split = timed("plan_within", () => planner.plan_within(changes, 2))
-  check(split.deferred.size == 1, "the deferred changes")
-  check(split.now.steps.count(step => step.action == "refresh") == component_count, "the refreshes")
-
-  single = timed("plan of one change", () => planner.plan(changes[..1]))
-  check(single.steps.size == 1, "the plan of one change")
-
+  check_large_batch(changes)
   check_long_path_and_scale()
   check_large_groups()
   check_many_hosts()
