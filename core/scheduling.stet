@@ -113,7 +113,7 @@ fn sources_for(component: Component, spreading: Map<Text, List<Source>>) -> List
 // sources spread.
 fn steps_for(
   actions: Actions,
-  component: Str,
+  component: Text,
   own: [Cause],
   sources: [read Source],
   edit cache: SpreadCache,
@@ -191,7 +191,7 @@ fn needs_of(own: [Cause], sources: [read Source]) -> List<Text> {
 // covers of what each source spreads.
 fn causes_for(
   actions: Actions,
-  action: Str,
+  action: Text,
   own: [Cause],
   sources: [read Source],
   edit cache: SpreadCache,

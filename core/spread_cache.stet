@@ -8,10 +8,11 @@ pub type SpreadCache { answers: Map<(Text, Text), List<Text>> }
 pub fn SpreadCache.new() -> SpreadCache { SpreadCache { answers: Map() } }
 
 // The strongest that `receiver` covers of all that `source` spreads, as `work_out` first gave them.
+// The names are Texts because every lookup copies them into a key, which is slower from a Str.
 pub fn SpreadCache.get(
   edit self,
-  source: Str,
-  receiver: Str,
+  source: Text,
+  receiver: Text,
   work_out: fn() -> List<Text>,
 ) -> edit List<Text> {
   @answers.get_or_insert_by((source, receiver), work_out)
