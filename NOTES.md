@@ -29,5 +29,3 @@
 - If a scale repeats several texts, the error names the first to come a second time.
 - If a batch changes one field twice, and spells its path in two ways, the error has the later spelling.
 - In anything that's printed, a control character or a direction mark shows as an escape or as U+FFFD, so a line break in a path can't pass for a step. The data keeps the text as it was given.
-- The limit is a ceiling on each action, and not a budget. Ten restarts fit wherever one does.
-- A program that lists every case of an error in a `match`, or every field of a record in a pattern, may need an edit when the package gains one. Code that builds, reads, compares or prints them needs none.

@@ -1,7 +1,17 @@
 # impact
-Works out which actions a batch of changes requires, such as a refresh, a restart or a rebuild. You declare actions, rules and components. It returns an ordered plan with the causes of each step, and leaves out any action that a stronger one covers. It only plans: running the steps is up to you.
+This Stet package works out what has to be done to apply a batch of changes to a system. Changing a color may need only a repaint, while shrinking a disk may mean replacing a database and then restarting whatever depends on it.
 
-Add it to a project with `stet add PATH/TO/THIS/FOLDER local/impact`.
+You describe your system once. For each batch, the package returns an ordered plan that gives the causes of each step, and leaves out any action that a stronger one makes unnecessary. It can also tell you which changes are mild enough to apply now. It only plans, so running the steps is up to you.
+
+## A first plan
+You declare three things:
+- **Components** are the parts of your system, such as a database and a web server. One may depend on others.
+- **Actions** are what can be done to a component. An action *covers* those that it makes unnecessary, and *spreads* those that the component's dependents then need. Its *disruption* is a number that you choose, which is higher the more the action disturbs.
+- **Rules** say which actions a change to a field needs. A change that no rule recognizes gets a *default* action, so choose a cautious one.
+
+When you can't afford every action, as during business hours, give a *limit*, which is the highest disruption that you'll allow. The batch is then *split* into the changes that can go now and those that are *deferred*. The limit is a ceiling on each action, and not a budget, so ten restarts fit wherever one does.
+
+Add the package to your project with `stet add PATH/TO/THIS/FOLDER local/impact`. Save this program there as first.stet, and run it with `stet run first.stet`.
 
 ```stet
 import local/impact { Action, Change, Component, Planner, Policy, Rule }
@@ -35,6 +45,7 @@ fn main() {
   for deferred in split.deferred { Console.print("Later: {deferred}") }
 }
 ```
+It prints the whole plan, and then the split under a limit of 2:
 ```text
 1. replace db
    db disk.size: 100 -> 50 needs replace (rule: shrinking)
@@ -44,19 +55,38 @@ fn main() {
 Now: repaint web
 Later: db disk.size: 100 -> 50 needs replace of db (disruption 3)
 ```
-demo/main.stet is a slightly larger program.
+Replacing db restarts web, and that restart covers the repaint. Under the limit, the replacement has to wait, so web is only repainted. demo/main.stet is a slightly larger program, which `stet run demo/main.stet` runs from this folder.
+
+## Three promises
+These are proved for every batch, and for all declarations that the package accepts:
+1. **Every change is covered by a planned action at least as strong as its rules demand.**
+2. **No component gets an action twice, or alongside one that covers it.**
+3. **A change that no rule recognizes gets the default.**
+
+A field whose two values are the same hasn't changed, and needs nothing. Later sections list [all that's proved](#whats-proved), [where the proofs stop](#where-the-proofs-stop) and [what's only tested](#only-tested).
 
 ## Calls
-| Call | What it does |
-|-|-|
-| `Planner.new(policy, components)` | Checks the declarations. It fails with a `SetupError` for a repeated name (though rules may share one), an unknown action or component, a cycle of covers or dependencies, an action that's less disruptive than one it covers, a bound that can't be compared, a scale that lists a text twice, or a link with too few members or a negative count of shared names. |
-| `planner.plan(batch)` | Returns the `changes` and the `steps`. Each step has a `component`, an `action`, its `disruption` and its `causes`. It fails with a `BatchError` for an unknown component, or a field that's changed twice. |
-| `planner.plan_within(batch, limit)` | Returns `now`, the plan for the changes that need no action over the limit on any component that isn't [drained](#draining), and `deferred`, the other changes, each with the worst action that holds it back. [Linked](#links) changes go now together, or are deferred together. It fails as `plan` does. |
-| `plan.changes_behind(step_index)` | Returns the indexes in `plan.changes` of those that lead to a step: each needs something that the step does, directly or by what its own action spreads. That depends on the step's component and action, and never on the rest of the batch. |
-| `plan.changes_behind_each_step()` | Returns that list for every step, in the plan's order. Use it for a report or an audit log, since asking about each step of a large plan in turn is [slow](#speed). |
-| `path_of(names)` | Makes a path from a list of names, escaping every dot and backslash. No names make the empty path. It leaves `*` and `?` alone, so in a pattern they'd still be wildcards. |
+**`Planner.new(policy, components)`** checks your declarations, and returns a planner for any number of batches. It fails with a `SetupError` for any of these faults:
+- A name is repeated, though rules may share one.
+- An action or a component is unknown.
+- Covers or dependencies form a cycle.
+- An action is less disruptive than one that it covers.
+- A rule has a bound that can't be compared, or a scale that lists a text twice.
+- A link has too few members, or a negative count of shared names.
+
+**`planner.plan(batch)`** returns a plan, which has the `changes` and the `steps`. Each step has a `component`, an `action`, its `disruption` and its `causes`. The call fails with a `BatchError` for an unknown component, or a field that's changed twice.
+
+**`planner.plan_within(batch, limit)`** returns a split, and fails as `plan` does. The split's `now` is the plan for the changes that need no action over the limit on any component that isn't [drained](#draining). Its `deferred` lists the other changes, each with its `peak`, which is the worst action that holds it back. [Linked](#links) changes go now together, or are deferred together.
+
+**`plan.changes_behind(step_index)`** returns the indexes in `plan.changes` of the changes that lead to a step. Each of them needs something that the step does, directly or by what its own action spreads. That depends on the step's component and action, and never on the rest of the batch.
+
+**`plan.changes_behind_each_step()`** returns that list for every step, in the plan's order. Use it for a report or an audit log, since asking about each step of a large plan in turn is [slow](#speed). Both calls read the plan's `policy_actions`, where each action lists all that it covers and spreads, even indirectly.
+
+**`path_of(names)`** makes a [path](#paths) from a list of names, escaping every dot and backslash. No names make the empty path. It leaves `*` and `?` alone, so in a pattern they'd still be wildcards.
 
 A `Plan`, `Change`, `Value`, `Deferred`, `SetupError` or `BatchError` prints, as in `"{plan}"`. A `Split`, `Step`, `Cause`, `Origin`, `Reason`, `Peak` or `Blocker` doesn't, so print its parts. The package defines no JSON, and none can be derived for the types that print, so callers write their own.
+
+A program that lists every case of an error in a `match`, or every field of a record in a pattern, may need an edit when the package gains one. Code that builds, reads, compares or prints them needs none.
 
 ## Actions
 - `covers` lists the actions that this one makes unnecessary on the same component. It passes down a chain. Being more disruptive doesn't make one action cover another.
@@ -78,12 +108,15 @@ A rule matches a change that meets all of its conditions, and **every rule that 
 
 | Field | Condition |
 |-|-|
-| `path` | A pattern over names with dots between them. `**` is any number of names, including none. Within a name, `*` is any run of characters and `?` is one. Read from the left, `\` makes a dot, a backslash, `*` or `?` literal. Any other backslash stands for itself. `*` and `?` see the name itself, so an escaped dot or backslash is one character. |
-| `except` | Patterns for paths to leave out. |
+| `path` | The change's path matches this pattern. |
+| `except` | The change's path matches none of these patterns. |
 | `kind` | The component has this `kind`. |
 | `before`, `after` | The old or new value is `:one_of(values)`, `:none_of(values)`, `:below(v)`, `:at_most(v)`, `:at_least(v)` or `:above(v)`. |
 | `direction` | The value goes `:up` or `:down`, or is `:added` or `:removed`. |
-| `order` | How bounds, `:up` and `:down` compare values: `:numbers` (the default), `:scale(["small", "large"])`, or `:custom(f)` for a function of your own, such as one that compares versions. |
+
+A rule's `order` says how its bounds, `:up` and `:down` compare values. It's `:numbers` (the default), `:scale(["small", "large"])`, or `:custom(f)` for a function of your own, such as one that compares versions.
+
+A pattern has names with dots between them, as a path does. `**` is any number of names, including none. Within a name, `*` is any run of characters and `?` is one. Read from the left, `\` makes a dot, a backslash, `*` or `?` literal. Any other backslash stands for itself. `*` and `?` see the name itself, so an escaped dot or backslash is one character.
 
 A pattern with no `*` or `?` matches just the field whose path is spelled the same, such as `dirs.C:\tmp`. **But `C:\*` means the one name `C:*`.** For all that start with `C:\`, write `C:\\*`.
 
@@ -134,9 +167,11 @@ A member selects changes by `path`, `except` and `kind`, as a rule does, and its
 
 | `reach` | Ties |
 |-|-|
-| `:component` (the default) | Any two on the same component. One member may select both. |
+| `:component` (the default) | Any two on the same component. |
 | `:system` | Any two, on whatever components. |
-| `:dependents` | One that the first member selects, and one that a later member selects on a component that directly depends on the first's. With the members `port` and `upstream`, an api's port is tied to its proxy's upstream. |
+| `:dependents` | One that the first member selects, and one that a later member selects on a component that directly depends on the first's. |
+
+So a `:dependents` link with the members `port` and `upstream` ties an api's port to its proxy's upstream. Under the other two reaches, one member may select both changes.
 
 With `shared_names: n`, a link ties two changes only if both paths have at least n names, and their first n are the same. So 2 ties `hosts.*.cert` and `hosts.*.key` host by host.
 
@@ -176,38 +211,41 @@ Later: db disk: 1 -> 2 needs replace of db (disruption 3)
 - Otherwise a drained component is planned like any other. It gets the same steps, with their declared disruptions, and they spread to its dependents. Draining doesn't affect `plan`.
 
 ## What's proved
-For every batch, and all declarations that `Planner.new` accepts, in the plans from both `plan` and `plan_within`:
-- Each action that a change's rules demand has a step on its component that does it or covers it. Every such step lists the change as a cause.
-- A change that no rule surely matches gets the default in the same way, unless its values are the same.
-- A change is passed over as no change only if its two values are the same. A text's case counts, and so does the smallest difference between two numbers. But 2 is the same as 2.0, 0.0 as -0.0, and any NaN as any other.
-- A field whose value stays exactly as it was never causes a step, and is never deferred.
-- Whether a rule matches is as the table above says, for its path, exceptions, kind, values and direction, under its own order.
-- A list that can't compare a value never makes its change pass as recognized, and never keeps a rule from applying.
-- No component gets an action twice, or alongside one that covers it.
-- Whatever a step spreads is covered on every direct dependent. Each step there lists as causes just those of them that it does or covers, except any that another of those covers.
-- A component's steps come after those of all that it depends on, even through components that have no step. Among themselves, they're in the order in which you declared the actions.
-- Every cause is real, and every step's action is exactly what one of its causes needs.
-- The rules, the default, the kinds, the dependencies, which components are drained, the disruptions and what each action covers and spreads are those that you declared.
-- A batch is refused only for an unknown component or a field that's changed twice, and always for those. A field is known by its names, however its path is spelled.
+All of this holds for every batch, and for all declarations that `Planner.new` accepts. What it says of plans holds for those from both `plan` and `plan_within`.
 
-And for `plan_within`:
-- It plans no step over the limit on a component in service, and puts each change in exactly one of its two parts, in the batch's order.
-- Two changes that a link ties are always in the same part. What a link ties is as described above, for its members, reach and shared names.
-- It defers a change only if that change's group can't be applied without a step over the limit on a component in service. A change that's tied to no other is a group of one.
-- In the same batch, a deferred change would go now under the disruption reported for it, and under no lower limit.
-- The action reported for a deferred change is on a component in service. That change, or the one that it waits for, really needs it, directly or by spreading.
-- A deferred change waits for another exactly when its group has a more disruptive one. It then waits for the most disruptive, and the earliest among equals.
-- Draining components never defers a change that would otherwise have gone now.
+### Plans
+Besides the [three promises](#three-promises):
+- **Dependents are kept up.** Whatever a step spreads is covered on every direct dependent.
+- **Dependencies go first.** A component's steps come after those of all that it depends on, even through components that have no step. Among themselves, they're in the order in which you declared the actions.
+- **Nothing is done without a cause.** Every cause is real, and every step's action is exactly what one of its causes needs. A field whose value stays exactly as it was never causes a step.
+- **Every cause is listed.** Each step on a change's component that does or covers what the change needs lists it. Of what a dependency's step spreads, a step lists just the actions that it does or covers, except any that another of those covers.
+- **Draining changes no action.** Whichever components are drained, `plan` gives the same actions to the same components, with the same disruptions.
 
-Whichever components are drained, `plan` gives the same actions to the same components, with the same disruptions. That their order and causes are the same too is only tested.
+### Splits
+- **The limit is kept.** No step on a component in service is over it.
+- **No change is lost.** Each is in exactly one of the two parts, in the batch's order.
+- **Tied changes are in the same part.** What a link ties is as [Links](#links) says, for its members, reach and shared names.
+- **Nothing waits needlessly.** A change is deferred only if its group can't be applied without a step over the limit on a component in service. A change that's tied to no other is a group of one. A field whose value stays exactly as it was is never deferred, and draining never defers a change that would otherwise have gone now.
+- **The reported action is real.** It's on a component in service, and the deferred change, or the one that it waits for, needs it directly or by spreading. In the same batch, the change would go now under that action's disruption, and under no lower limit.
+- **A change waits for the worst of its group.** A deferred change waits for another exactly when its group has a more disruptive one. It then waits for the most disruptive, and the earliest among equals.
 
-No accepted policy has a scale that lists a text twice, so going back along a scale is always `:down` and never `:up`.
+### Declarations and changes
+- **A planner keeps what you declared.** That covers the rules, the default, the kinds, the dependencies, which components are drained, the disruptions and what each action covers and spreads.
+- **Rules match as [Rules](#rules) says,** for their paths, exceptions, kinds, values and directions, each under its own order. A list that can't compare a value never makes its change pass as recognized, and never keeps a rule from applying.
+- **No accepted scale lists a text twice,** so going back along one is always `:down` and never `:up`.
+- **A change is passed over only if its two values are the same.** A text's case counts, and so does the smallest difference between two numbers. But 2 is the same as 2.0, 0.0 as -0.0, and any NaN as any other.
+- **Names are read as they're written.** A path that `path_of` makes from one or more names is read as exactly those names, whatever characters they have. A pattern with no `*` or `?` matches the field whose path is spelled the same, and no other.
+- **A batch is refused exactly when it has an unknown component or changes a field twice.** A field is known by its names, however its path is spelled.
 
-A path that `path_of` makes from one or more names is read as exactly those names, whatever characters they have.
-
-A pattern with no `*` or `?` matches the field whose path is spelled the same, and no other.
-
-The claims are on `Planner.new`, `plan`, `plan_within` and `path_of` in impact.stet, and declaration_proofs.stet puts them together in terms of what you declared. draining_proofs.stet uses them to compare two planners that drain different components. Those about lists and plain patterns are in core/rules.stet and core/paths.stet.
+### Where to find the proofs
+| File | What it has |
+|-|-|
+| impact.stet | The claims on `Planner.new`, `plan`, `plan_within` and `path_of` |
+| planner_specs.stet, core/guarantees.stet | The definitions that those claims use |
+| declaration_proofs.stet | The guarantees again, in terms of what you declared |
+| limit_proofs.stet, split_proofs.stet | The lemmas about limits and splits |
+| draining_proofs.stet | The lemmas that compare two planners that drain different components |
+| core/rules.stet, core/paths.stet | The lemmas about lists and plain patterns |
 
 ### Where the proofs stop
 - They're about calls that return. It isn't proved that a call never panics or always ends. The proofs also assume that three internal helpers return wherever a claim uses them: `Actions.new`, `Actions.strongest_spreads` and `Actions.disruption`.
@@ -217,15 +255,18 @@ The claims are on `Planner.new`, `plan`, `plan_within` and `path_of` in impact.s
 ### Checked at run time
 `Planner.new` sorts actions and components with Stet's `graph` library. On every call, it checks that the sort lost none, repeated none and put dependencies first, and it returns no planner otherwise.
 
-### Only tested
-- That `Planner.new` accepts good declarations and refuses bad ones, and which fault a `SetupError` or a `BatchError` names.
-- The order of components that don't depend on each other, and that a batch's order doesn't affect the steps'.
-- That a step lists no cause twice, and the order of its causes.
-- Which of several equally disruptive actions a deferred change reports.
-- Which links a deferred change names, and their order.
-- That `path_of` escapes even a backslash that could stand for itself.
-- `changes_behind` and `changes_behind_each_step`, including that the rest of the batch never affects whether a change is behind a step.
-- The `policy_actions` that a plan carries for those two, and printing.
+## Only tested
+These are tested, but not proved:
+- `Planner.new` accepts good declarations and refuses bad ones, and a `SetupError` or a `BatchError` names the right fault.
+- Components that don't depend on each other go in the order that NOTES.md gives, and a batch's order doesn't affect the order of the steps.
+- A step lists no cause twice, and lists its causes in a fixed order.
+- Draining leaves the order and the causes of `plan`'s steps alone.
+- Of several equally disruptive actions, a deferred change reports the first that it leads to.
+- A deferred change names the right links, in declared order.
+- `path_of` escapes even a backslash that could stand for itself.
+- `changes_behind` and `changes_behind_each_step` give the right changes, and the rest of the batch never affects whether a change is behind a step.
+- A plan carries the right `policy_actions`.
+- Plans, changes and errors print as they should.
 
 Besides examples, the tests compare plans and splits with a plain model on 2,000 and 500 random systems, splits on another 1,000 that have links and 1,000 whose components are drained at random, and `Planner.new` with one on 2,000 random sets of declarations.
 
