@@ -77,6 +77,8 @@ pub proof fn draining_changes_no_step(
       other => other.component == step.component and before.actions.covers(other.action, cover)
     ) is some(back) {
       stronger_does_no_less(before.actions, plan.steps[back].action, cover)
+
+      // No step covers another on its component, so this is the one that we began with.
       prove back == at
     }
 
@@ -185,6 +187,8 @@ proof fn step_is_covered(one: Planner, other: Planner, plan: Plan, replanned: Pl
     match cause.origin {
       :change(index, reason) => {
         prove one.is_demanded_by(plan.changes, step.component, cause)
+
+        // The other planner makes the same demand of the same change.
         prove other.calls_for(replanned.changes[index], rules.Demand {
           action: cause.needs,
           reason,

@@ -95,7 +95,5 @@ pub proof fn groups_ignore_draining(
   b: Int,
 ) {
   require before.is_like(after)
-  claim are_grouped(links, before, batch, a, b) == are_grouped(links, after, batch, a, b) by {
-    unfold are_grouped(links, before, batch, a, b)
-  }
+  claim are_grouped(links, before, batch, a, b) == are_grouped(links, after, batch, a, b)
 }
