@@ -261,7 +261,7 @@ These are tested, but not proved:
 - Components that don't depend on each other go in the order that NOTES.md gives, and a batch's order doesn't affect the order of the steps.
 - A step lists no cause twice, and lists its causes in a fixed order.
 - Draining leaves the order and the causes of `plan`'s steps alone.
-- Of several equally disruptive actions, a deferred change reports the first that it leads to.
+- Which of several equally disruptive actions a deferred change reports is only checked by example.
 - A deferred change names the right links, in declared order.
 - `path_of` escapes even a backslash that could stand for itself.
 - `changes_behind` and `changes_behind_each_step` give the right changes, and the rest of the batch never affects whether a change is behind a step.
